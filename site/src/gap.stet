@@ -53,12 +53,21 @@ pub fn Gap.balloon(self) -> Circle {
 
 // The three smaller gaps that are left around the balloon that fits.
 pub fn Gap.openings(self) -> List<Gap> {
+  claim every opening in result { @opens(opening) }
+
   balloon = @balloon()
   [
     Gap { a: @a, b: @b, c: balloon, far: @c },
     Gap { a: @a, b: @c, c: balloon, far: @b },
     Gap { a: @b, b: @c, c: balloon, far: @a },
   ]
+}
+
+// Whether `gap` is one of the openings. Its `c` touches all three of this gap's sides and isn't
+// `far`, so it can only be the balloon that fits.
+pub fn Gap.opens(self, gap: Gap) -> Bool {
+  around = (gap.a, gap.b, gap.far)
+  gap.c != @far and (around == (@a, @b, @c) or around == (@a, @c, @b) or around == (@b, @c, @a))
 }
 
 pub type Verdict = fits | too_big | too_small

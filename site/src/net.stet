@@ -1,0 +1,99 @@
+// A net, with the three balloons that it starts with and those that have been added since.
+import ./circle { Circle }
+import ./gap { Gap }
+
+pub type Net {
+  pub readonly rim: Circle,
+  pub readonly first_balloons: List<Circle>,
+  pub readonly first_gaps: List<Gap>,
+  pub readonly filled: List<Gap> = [],
+}
+  // Each gap was open at the time when it was filled.
+  claim every i in 0..@filled.size { is_open_after(@first_gaps, @filled[..i], @filled[i]) }
+
+pub spec fn is_open_after(first_gaps: [Gap], filled: [Gap], gap: Gap) -> Bool {
+  not filled.has(gap) and (first_gaps.has(gap) or filled.any(parent => parent.opens(gap)))
+}
+
+pub fn Net.is_open(self, gap: Gap) -> Bool {
+  claim result == is_open_after(@first_gaps, @filled, gap)
+
+  not @filled.has(gap) and (@first_gaps.has(gap) or @filled.any(parent => parent.opens(gap)))
+}
+
+pub fn Net.open_gaps(self) -> List<Gap> {
+  (@first_gaps + @filled.flat_map(gap => gap.openings())).filter(gap => not @filled.has(gap))
+}
+
+pub fn Net.balloons(self) -> List<Circle> { @first_balloons + @filled.map(gap => gap.balloon()) }
+
+// Returns false, and does nothing, if the gap isn't open.
+pub fn Net.fill(edit self, gap: Gap) -> ignorable Bool {
+  claim result == is_open_after(@first_gaps, old @filled, gap)
+  claim @filled == if result { old @filled + [gap] } else { old @filled }
+  claim @first_gaps == old @first_gaps
+
+  if not @is_open(gap) { return false }
+  @filled.push(gap)
+  true
+}
+
+// The net as it was at dawn.
+pub fn Net.emptied(self) -> Net { Net { ..self, filled: [] } }
+
+// Lays out a net from the numbers of its rim and its three balloons, in rising order. Returns none
+// unless they can all touch, and no gap between them has room for a balloon larger than its sides.
+pub fn Net.of_numbers(numbers: [Int]) -> Net? {
+  [rim_number, first, second, third] = numbers else return none
+  if rim_number >= 0 { return none }
+
+  // Every such net can be placed so that all its circles have whole coordinates, and moving it by a
+  // whole unit keeps them whole. So it's enough to try the centers within one unit square.
+  for x in 0..-rim_number {
+    for y in 0..-rim_number {
+      rim = Circle.at(rim_number, x, y) else continue
+      if arrange(rim, first, second, third) is some(net) { return net }
+    }
+  }
+
+  none
+}
+
+fn arrange(rim: Circle, first: Int, second: Int, third: Int) -> Net? {
+  for a in along_rim(rim, first) {
+    for b in along_rim(rim, second).filter(b => b.touches(a)) {
+      for c in along_rim(rim, third) {
+        if Net.of_circles(rim, a, b, c) is some(net) { return net }
+      }
+    }
+  }
+
+  none
+}
+
+// The whole-number circles that have this number and touch the rim.
+fn along_rim(rim: Circle, number: Int) -> List<Circle> {
+  reach = number / -rim.number + 1
+  (middle_x, middle_y) = (number * rim.x / rim.number, number * rim.y / rim.number)
+  var found = List<Circle>()
+  for x in middle_x - reach..=middle_x + reach {
+    for y in middle_y - reach..=middle_y + reach {
+      if Circle.at(number, x, y) is some(circle) and circle.touches(rim) { found.push(circle) }
+    }
+  }
+
+  found
+}
+
+fn Net.of_circles(rim: Circle, a: Circle, b: Circle, c: Circle) -> Net? {
+  Net {
+    rim,
+    first_balloons: [a, b, c],
+    first_gaps: [
+      try Gap.between(rim, a, b, c),
+      try Gap.between(rim, a, c, b),
+      try Gap.between(rim, b, c, a),
+      try Gap.between(a, b, c, rim),
+    ],
+  }
+}
