@@ -1,0 +1,81 @@
+// One game: a hand of balloons, and the net that they go into.
+import ./gap { Gap, Verdict }
+import ./net { Net }
+
+// A hand is made by filling a net and taking its balloons out again, so `solution` is one way to
+// place it.
+pub type Game { pub readonly net: Net, pub readonly hand: List<Int>, pub readonly solution: Net }
+  claim @net.first_gaps == @solution.first_gaps
+  // Every balloon that was dealt is in the hand or in the net, and there are no others.
+  claim every number: Int {
+    @hand.count_of(number) + homes(@net.filled, number) == homes(@solution.filled, number)
+  }
+
+// How many of the gaps this number fits.
+spec fn homes(gaps: [Gap], number: Int) -> Int {
+  gaps.count(gap => 2 * (gap.a.number + gap.b.number + gap.c.number) - gap.far.number == number)
+}
+
+pub fn Game.new(solution: Net) -> Game {
+  claim result.net.filled.is_empty() and result.solution == solution
+
+  Game { net: solution.emptied(), hand: solution.filled.map(gap => gap.number()), solution }
+}
+
+pub fn Game.is_won(self) -> Bool { @hand.is_empty() }
+
+// Tries a balloon in a gap, where it stays if it fits. Returns none if there's no such balloon in
+// the hand, or the gap isn't open.
+pub fn Game.drop(edit self, number: Int, gap: Gap) -> Verdict? {
+  spec is_allowed = old @hand.has(number) and old @net.is_open(gap)
+  claim result == if is_allowed { some(gap.judge(number)) } else { none }
+  claim if result == :fits { @net.filled == old @net.filled + [gap] } else { self == old self }
+  claim @solution == old @solution
+
+  position = try @hand.find(number)
+  if not @net.is_open(gap) { return none }
+  verdict = gap.judge(number)
+  if verdict == :fits {
+    _ = @hand.remove(position)
+    @net.fill(gap)
+  }
+
+  verdict
+}
+
+// Returns a gap's balloon to the hand, along with all those whose gaps depended on it.
+pub fn Game.take_back(edit self, gap: Gap) {
+  claim not @net.filled.has(gap)
+
+  var net = @net.emptied(), hand = @hand
+  for done, filled in @net.filled {
+    invariant net.first_gaps == @net.first_gaps and not net.filled.has(gap)
+    invariant every number: Int {
+      hand.count_of(number) + homes(net.filled, number)
+        == @hand.count_of(number) + homes(@net.filled[..done], number)
+    }
+
+    if filled == gap or not net.fill(filled) { hand.push(filled.number()) }
+  }
+
+  @net = net
+  @hand = hand
+}
+
+// Every hand can be placed completely. This shows it by playing one, with the player's own move.
+pub fn played_through(solution: Net) -> Game {
+  claim result.is_won()
+
+  var game = Game(solution)
+  for done, gap in solution.filled {
+    invariant game.solution == solution and game.net.filled == solution.filled[..done]
+
+    number = gap.number()
+    prove homes(solution.filled[..done], number) < homes(solution.filled, number)
+    prove game.hand.has(number)
+    _ = game.drop(number, gap)
+  }
+
+  prove if game.hand.first() is some(number) { game.hand.count_of(number) == 0 }
+  game
+}
