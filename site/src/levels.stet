@@ -1,0 +1,28 @@
+// The nets of one morning, in the order that they're played.
+import ./dealer { Recipe, deal }
+import ./game { Game }
+import ./net { Net }
+
+// Two unlike gaps seldom take the same number. The nets with forks are ones where that happens
+// while the balloons are still large enough to see.
+pub table Level | title: Str    | numbers: [Int; 4] | size: Int | highest: Int | forks: Int {
+  first_light   | "First Light" | [-1, 2, 2, 3]     | 5         | 6            | 0
+  dewfall       | "Dewfall"     | [-2, 3, 6, 7]     | 6         | 22           | 0
+  skylark       | "Skylark"     | [-3, 5, 8, 8]     | 9         | 45           | 0
+  crossroads    | "Crossroads"  | [-12, 21, 29, 32] | 6         | 160          | 1
+  orchard       | "Orchard"     | [-7, 12, 17, 20]  | 9         | 105          | 1
+  millpond      | "Millpond"    | [-6, 11, 14, 15]  | 11        | 110          | 1
+  sunflower     | "Sunflower"   | [-21, 34, 55, 66] | 11        | 340          | 1
+  weathervane   | "Weathervane" | [-11, 16, 36, 37] | 12        | 190          | 1
+  haymaker      | "Haymaker"    | [-15, 28, 33, 40] | 13        | 335          | 2
+  thermal       | "Thermal"     | [-15, 24, 41, 44] | 15        | 340          | 2
+  cirrus        | "Cirrus"      | [-21, 38, 47, 62] | 17        | 510          | 2
+  high_noon     | "High Noon"   | [-8, 13, 21, 24]  | 20        | 220          | 3
+}
+
+pub fn Level.game(self, seed: Int) -> Game {
+  net = Net.of_numbers(@numbers) else panic("a level's four circles must all touch")
+  Game(deal(net, Recipe { size: @size, highest: @highest, forks: @forks }, seed))
+}
+
+pub fn Level.next(self) -> Level? { Level.all.get(Int(self) + 1) }

@@ -1,0 +1,29 @@
+// How many numbers in the hand also fit a gap that the solution leaves empty, and which would open
+// different gaps.
+fn count_choices(solution: Net) -> Int {
+  left_open = solution.open_gaps()
+  contested = solution.filled.filter(home => left_open.any(other => {
+    other.number() == home.number() and other.far.number != home.far.number
+  }))
+
+  Set.of(contested.map(gap => gap.number())).size
+}
+
+expect Level.first_light.game(0).hand.sorted() == [3, 6, 6, 6, 6]
+expect Level.first_light.next() == :dewfall
+expect Level.high_noon.next() is none
+
+test "every level deals what its row says" {
+  level = Level.all[each(0..Level.all.size)]
+  for seed in 0..25 {
+    game = level.game(seed)
+    expect game.hand.size == level.size
+    expect game.hand.all(number => number <= level.highest)
+    expect count_choices(game.solution) >= level.forks
+  }
+}
+
+test "a seed always gives the same hand, and other seeds give others" {
+  expect Level.orchard.game(7) == Level.orchard.game(7)
+  expect Level.orchard.game(7).hand.sorted() != Level.orchard.game(8).hand.sorted()
+}
