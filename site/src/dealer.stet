@@ -56,10 +56,12 @@ fn find_forks(net: Net, highest: Int) -> List<Fork> {
   var forks = List<Fork>()
   for route in routes {
     [.., home, dependent] = route else continue
+
+    // If the smaller balloon could go somewhere else, the choice might not matter.
+    if routes.count(other => other.last()?.number() == dependent.number()) > 1 { continue }
     for other in routes {
       [.., decoy] = other else continue
-      if decoy.number() != home.number() { continue }
-      if decoy.openings().any(gap => gap.number() == dependent.number()) { continue }
+      if decoy == home or decoy.number() != home.number() { continue }
       forks.push(Fork { needs: route + other[..other.size - 1], decoy })
     }
   }

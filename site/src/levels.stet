@@ -10,14 +10,14 @@ pub table Level | title: Str    | numbers: [Int; 4] | size: Int | highest: Int |
   dewfall       | "Dewfall"     | [-2, 3, 6, 7]     | 6         | 22           | 0
   skylark       | "Skylark"     | [-3, 5, 8, 8]     | 9         | 45           | 0
   crossroads    | "Crossroads"  | [-12, 21, 29, 32] | 6         | 160          | 1
-  orchard       | "Orchard"     | [-7, 12, 17, 20]  | 9         | 105          | 1
-  millpond      | "Millpond"    | [-6, 11, 14, 15]  | 11        | 110          | 1
+  orchard       | "Orchard"     | [-20, 33, 52, 57] | 9         | 310          | 1
+  millpond      | "Millpond"    | [-9, 14, 26, 27]  | 11        | 180          | 1
   sunflower     | "Sunflower"   | [-21, 34, 55, 66] | 11        | 340          | 1
   weathervane   | "Weathervane" | [-11, 16, 36, 37] | 12        | 190          | 1
   haymaker      | "Haymaker"    | [-15, 28, 33, 40] | 13        | 335          | 2
   thermal       | "Thermal"     | [-15, 24, 41, 44] | 15        | 340          | 2
-  cirrus        | "Cirrus"      | [-21, 38, 47, 62] | 17        | 510          | 2
-  high_noon     | "High Noon"   | [-8, 13, 21, 24]  | 20        | 220          | 3
+  cirrus        | "Cirrus"      | [-21, 38, 47, 62] | 17        | 570          | 2
+  high_noon     | "High Noon"   | [-7, 12, 17, 20]  | 21        | 212          | 2
 }
 
 pub fn Level.game(self, seed: Int) -> Game {

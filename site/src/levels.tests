@@ -23,7 +23,8 @@ test "every level deals what its row says" {
   }
 }
 
-test "a seed always gives the same hand, and other seeds give others" {
-  expect Level.orchard.game(7) == Level.orchard.game(7)
-  expect Level.orchard.game(7).hand.sorted() != Level.orchard.game(8).hand.sorted()
+test "a seed always gives the same hand, and every level after the first has several" {
+  level = Level.all[each(1..Level.all.size)]
+  expect level.game(7) == level.game(7)
+  expect Set.of(List.filled_by(10, seed => level.game(seed).hand.sorted())).size > 1
 }

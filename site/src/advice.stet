@@ -1,0 +1,42 @@
+// Works out a good next move from any position, for hints.
+import ./game { Game }
+import ./gap { Gap }
+
+pub type Advice = fill(Gap) | take_back(Gap)
+
+// Returns none if the game is won.
+pub fn advise(game: Game) -> Advice? {
+  if game.is_won() { return none }
+  if winning_move(game) is some(gap) { return :fill(gap) }
+
+  // The latest mistake costs the fewest balloons. If no single one is to blame, then going back
+  // toward the dealer's own solution always helps.
+  filled = game.net.filled
+  if filled.last_where(gap => can_finish_without(game, gap)) is some(gap) { return :take_back(gap) }
+  :take_back(try filled.first_where(gap => not game.solution.filled.has(gap)))
+}
+
+// Whether balloons are left, and none of them fits any open gap.
+pub fn is_stuck(game: Game) -> Bool {
+  not game.is_won() and not game.net.open_gaps().any(gap => game.hand.has(gap.number()))
+}
+
+// A balloon only opens gaps for smaller ones. So the largest in the hand has to go into a gap
+// that's open already, and it may as well go first.
+fn winning_move(game: Game) -> Gap? {
+  largest = try game.hand.min()
+  for gap in game.net.open_gaps() {
+    if gap.number() != largest { continue }
+    var next = game
+    if next.drop(largest, gap) == :fits and can_finish(next) { return gap }
+  }
+
+  none
+}
+
+fn can_finish(game: Game) -> Bool { game.is_won() or winning_move(game) is not none }
+
+fn can_finish_without(take game: Game, gap: Gap) -> Bool {
+  game.take_back(gap)
+  can_finish(game)
+}
