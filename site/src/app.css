@@ -1,0 +1,11 @@
+main {
+  position: relative;
+  isolation: isolate;
+  overflow: clip;
+  display: grid;
+  height: 100dvh;
+  grid-template: "header stage hand" auto "notes stage hand" 1fr / 20rem minmax(0, 1fr) 20rem;
+}
+
+header { grid-area: header; padding: 1.5rem 0 0 1.5rem; }
+.stage { grid-area: stage; position: relative; min-height: 0; }
