@@ -30,3 +30,12 @@ h1, h2 { font-weight: 500; }
 .tint-9 { --tint: #52d3bd; }
 .tint-10 { --tint: #74e2d2; }
 .tint-11 { --tint: #ade88c; }
+
+.panel {
+  display: grid;
+  gap: 0.75rem;
+  padding: 1.1rem;
+  border: 1px solid rgb(255 255 255 / 0.12);
+  border-radius: 1.25rem;
+  background: var(--glass);
+}

@@ -1,7 +1,8 @@
 import extra/zoomable { Zoomable }
 import ./balloon { Sheen }
 import ./board { Board }
-import ./levels { Level }
+import ./hand { Hand }
+import ./play
 import ./scenery { Hills, Sky }
 
 view Page() {
@@ -9,10 +10,14 @@ view Page() {
     <Sheen/>
     <Sky/>
     <header><h1>"A Sky Full of Balloons"</h1></header>
+    <section class="panel tray">
+      <Hand/>
+      <p id="news" role="status">{play.news.sentence()}</p>
+    </section>
     <div class="stage">
       <Hills/>
       <Zoomable label="View of the net" fills={true} wheel_zooms={true}>
-        <Board net={Level.first_light.game(0).net}/>
+        <Board/>
       </Zoomable>
     </div>
   </main>

@@ -1,8 +1,58 @@
 import test_tabs { css, open_tab }
+import ./helpers { click_at, lower_half, middle, place, placed, slot, text_of, upper_left }
 
 with test_tabs
 
-test "at dawn the net holds three balloons" {
+test "at dawn the net holds three balloons and four gaps" {
   tab = open_tab("/")
-  expect tab.texts(css("#net text")) == ["2", "2", "3"]
+  expect placed(tab) == "2 2 3"
+  expect text_of(tab, "#net .tag") == "−1"
+  expect tab.count(css(".gap")) == 4
+  expect text_of(tab, "#remaining") == "5 to place"
+  expect tab.is_visible("Balloon 3") and tab.is_visible("Balloon 6, 4 left")
+}
+
+test "a fit anywhere in its gap stays, and opens three more" {
+  tab = open_tab("/")
+  place(tab, 3, (-300.0, 330.0))
+  expect text_of(tab, "#news") == "3 fits exactly, and opens three new gaps."
+  expect placed(tab) == "2 2 3 3"
+  expect tab.count(css(".gap")) == 6
+  expect text_of(tab, "#remaining") == "4 to place"
+  expect tab.is_disabled(slot(3))
+}
+
+test "a misfit is called too big or too small, and stays in the hand" {
+  tab = open_tab("/")
+  place(tab, 6, middle)
+  expect text_of(tab, "#news")
+    == "6 is too big for the gap between 2, 2 and 3. It needs a higher number."
+  expect text_of(tab, ".misfit.verdict-too_big") == "6"
+  place(tab, 6, lower_half)
+  expect text_of(tab, "#news")
+    == "6 is too small for the gap between the net, 2 and 2. It needs a lower number."
+  expect placed(tab) == "2 2 3"
+  expect text_of(tab, "#remaining") == "5 to place"
+}
+
+test "nothing is dropped unless a balloon is held over a gap" {
+  tab = open_tab("/")
+  click_at(tab, lower_half)
+  tab.click(slot(6))
+  tab.click(slot(6))
+  click_at(tab, upper_left)
+  place(tab, 3, (250.0, 150.0))
+  expect placed(tab) == "2 2 3"
+  expect text_of(tab, "#news") == "Now choose a gap for the 3."
+}
+
+test "the keyboard goes from the hand to the gaps and back" {
+  tab = open_tab("/")
+  tab.press_in(slot(3), "enter")
+  expect tab.is_focused("Gap between the net, 2 and 2, at 6 o'clock")
+  tab.press("space")
+  expect tab.is_focused(slot(6))
+  tab.press("enter")
+  tab.press_in("Gap between the net, 2 and 3, at 11 o'clock", "enter")
+  expect placed(tab) == "2 2 3 3 6"
 }

@@ -1,4 +1,5 @@
 .definitions { position: absolute; width: 0; height: 0; }
+.loose { display: block; width: 100%; height: auto; }
 .rubber { fill: var(--tint); }
 .glint { fill: none; stroke: #fff; stroke-width: 3; stroke-linecap: round; opacity: 0.6; }
 

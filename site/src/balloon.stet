@@ -25,6 +25,13 @@ pub view Balloon(number: Int, disc: Disc) {
   </g>
 }
 
+// A balloon by itself, which fills the width of the element that it's in.
+pub view LooseBalloon(number: Int) {
+  <svg class="loose" viewBox="-50 -50 100 100" aria-hidden="true">
+    <Skin number={number} largest_font={44.0}/>
+  </svg>
+}
+
 view Skin(number: Int, largest_font: F64) {
   fitting_font = if number < 100 { 58.0 } else { 45.0 }
 

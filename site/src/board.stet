@@ -1,15 +1,83 @@
 // The net that's being filled.
+import page { Window }
 import ./balloon { Balloon }
-import ./layout { disc_of }
-import ./net { Net }
-import ./rigging { Mesh, Rigging }
+import ./gap { Gap }
+import ./layout { Disc, disc_of, gap_at, outline_of, radius_of }
+import ./play
+import ./pointer
+import ./rigging { Mesh, Rigging, Tag }
+import ./words { whereabouts }
 
-pub view Board(net: Net) {
-  <svg id="net" viewBox="-530 -530 1060 1230" role="group" aria-label="The net">
+pub view Board() {
+  <svg
+    id="net"
+    viewBox="-530 -540 1060 1240"
+    role="group"
+    aria-label="The net"
+    class.choosing={play.held is not none}
+    on.pointermove={play.aim(gap_under(event))}
+    on.pointerleave={play.aim(none)}
+    on.click={if gap_under(event) is some(gap) { play.drop_in(gap) }}
+  >
     <Mesh/>
-    for balloon in net.balloons() key (balloon.number, balloon.x, balloon.y) {
-      <Balloon number={balloon.number} disc={disc_of(net.rim, balloon)}/>
+    if play.aimed is some(gap) { <path class="aimed" d={outline_of(play.rim, gap)}/> }
+    for balloon in play.game.net.balloons() key (balloon.number, balloon.x, balloon.y) {
+      <g class="placed"><Balloon number={balloon.number} disc={disc_of(play.rim, balloon)}/></g>
     }
     <Rigging/>
+    <Tag number={play.rim.number}/>
+    for gap in play.game.net.open_gaps().sorted_by(gap => gap.number()) key key_of(gap) {
+      <GapButton gap={gap}/>
+    }
+    if play.news is :dropped(number, gap) and gap.judge(number) != :fits {
+      <Misfit number={number} gap={gap}/>
+    }
   </svg>
+}
+
+fn key_of(gap: Gap) -> (Int, Int, Int) {
+  balloon = gap.balloon()
+  (balloon.number, balloon.x, balloon.y)
+}
+
+fn gap_under(event: PointerEvent) -> Gap? {
+  gap_at(play.game.net, try pointer.in_net(event.client_x, event.client_y))
+}
+
+// A pointer can click anywhere in a gap. This dot marks it, and is its button for the keyboard.
+view GapButton(gap: Gap) {
+  live room = disc_of(play.rim, gap.balloon())
+
+  fn choose_by_key() {
+    if play.held is not none { Window.focus_match("#hand button:enabled", 0) }
+    play.drop_in(gap)
+  }
+
+  <circle
+    class="gap"
+    cx={@room.center.x}
+    cy={@room.center.y}
+    r={min(@room.radius * 0.3, 8.0)}
+    role="button"
+    tabindex="0"
+    aria-label="Gap {whereabouts(play.rim, gap)}"
+    on.focus={play.aim(gap)}
+    on.blur={play.aim(none)}
+    on.click={
+      event.stop_propagation()
+      play.drop_in(gap)
+    }
+    on.keydown.enter.prevent={choose_by_key()}
+    on.keydown.space.prevent={choose_by_key()}
+  />
+}
+
+// A rejected balloon shows in the gap at its true size for a moment, so that the player sees why.
+view Misfit(number: Int, gap: Gap) {
+  center = disc_of(play.rim, gap.balloon()).center
+
+  <g class="misfit verdict-{gap.judge(number).name}" aria-hidden="true">
+    <Balloon number={number} disc={Disc { center, radius: radius_of(play.rim, number) }}/>
+    <path class="refusing" d={outline_of(play.rim, gap)}/>
+  </g>
 }

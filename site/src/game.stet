@@ -24,6 +24,16 @@ pub fn Game.new(solution: Net) -> Game {
 
 pub fn Game.is_won(self) -> Bool { @hand.is_empty() }
 
+// Each number that was dealt, once, in rising order.
+pub fn Game.dealt_numbers(self) -> List<Int> {
+  var numbers = List<Int>()
+  for gap in @solution.filled {
+    if not numbers.has(gap.number()) { numbers.push(gap.number()) }
+  }
+
+  numbers.sorted()
+}
+
 // Tries a balloon in a gap, where it stays if it fits. Returns none if there's no such balloon in
 // the hand, or the gap isn't open.
 pub fn Game.drop(edit self, number: Int, gap: Gap) -> Verdict? {

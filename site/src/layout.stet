@@ -7,7 +7,7 @@ import ./net { Net }
 // Every net is drawn at this radius, around the origin.
 pub const net_radius = 500.0
 
-// How far a drop may stray from a tiny gap, or past the rim, and still count.
+// How far a drop may stray into a balloon, or past the rim, and still count.
 const slack = 24.0
 
 pub data Point { x: F64, y: F64 }
@@ -18,6 +18,9 @@ pub data Disc { center: Point, radius: F64 }
 pub fn Point.distance_to(self, other: Point) -> F64 { (@x - other.x).hypot(@y - other.y) }
 
 pub fn Point.is_over_net(self) -> Bool { @x.hypot(@y) <= net_radius + slack }
+
+// How far inside the disc the point is, which is negative if it's outside.
+fn Disc.depth_of(self, point: Point) -> F64 { @radius - @center.distance_to(point) }
 
 fn Point.in_path(self) -> Text { "{@x.to_fixed(2)} {@y.to_fixed(2)}" }
 
@@ -33,6 +36,10 @@ pub fn disc_of(rim: Circle, circle: Circle) -> Disc {
 // The open gap that the point is in, or else is just beside.
 pub fn gap_at(net: Net, point: Point) -> Gap? {
   if not point.is_over_net() { return none }
+  if net.balloons().any(balloon => disc_of(net.rim, balloon).depth_of(point) > slack) {
+    return none
+  }
+
   gaps = net.open_gaps()
   if gaps.first_where(gap => is_within_corners(net.rim, gap, point)) is some(gap) { return gap }
 

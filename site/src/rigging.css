@@ -6,3 +6,5 @@
 .basket { fill: #a9683c; }
 .weave { fill: none; stroke: #dba368; stroke-width: 6; stroke-dasharray: 10 12; stroke-linecap: round; }
 .rail { fill: #74402a; }
+.tag rect { fill: var(--rope); }
+.tag text { fill: var(--ink); font-size: 30px; font-weight: 700; text-anchor: middle; }

@@ -1,5 +1,6 @@
 // The ropes and the basket, in the units of a net's drawing.
 import ./layout { net_radius }
+import ./words { signed }
 
 // The cords curve like a globe's lines of longitude, which makes the net look round.
 pub view Mesh() {
@@ -22,4 +23,13 @@ pub view Rigging() {
   <path class="basket" d="M-56 600 H56 L49 660 Q47 672 35 672 H-35 Q-47 672 -49 660 Z"/>
   <path class="weave" d="M-50 620 H52 M-40 633 H50 M-48 646 H48 M-38 659 H44"/>
   <rect class="rail" x="-63" y="592" width="126" height="17" rx="8"/>
+}
+
+// The net has a number too, which hangs below it.
+pub view Tag(number: Int) {
+  <g class="tag">
+    <path class="lines" d="M0 510 V526"/>
+    <rect x="-39" y="524" width="78" height="42" rx="12"/>
+    <text y="545" dy="0.35em">{signed(number)}</text>
+  </g>
 }

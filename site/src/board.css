@@ -1,0 +1,22 @@
+#net { user-select: none; -webkit-user-select: none; -webkit-tap-highlight-color: transparent; cursor: default; }
+#net:has(.aimed) { cursor: pointer; }
+
+.aimed { fill: var(--cream); fill-opacity: 0.3; }
+
+.gap { fill: var(--cream); opacity: 0.45; outline: none; transition: opacity 0.2s; }
+.choosing .gap { opacity: 1; }
+.gap:focus-visible { opacity: 1; stroke: #fff; stroke-width: 22; stroke-opacity: 0.5; }
+
+.placed :global(.skin) { animation: inflate 0.55s cubic-bezier(0.3, 1.5, 0.5, 1); }
+
+.misfit { pointer-events: none; animation: vanish 0.5s 1.5s forwards; }
+.misfit :global(.skin) { opacity: 0.85; }
+.misfit :global(.rubber) { stroke: var(--ink); stroke-width: 2; }
+.verdict-too_big :global(.skin) { animation: squeeze 0.4s 3 ease-in-out; }
+.verdict-too_small :global(.skin) { animation: rattle 0.25s 5 ease-in-out; }
+.refusing { fill: none; stroke: #fff; stroke-width: 3; stroke-dasharray: 7 6; stroke-linejoin: round; }
+
+@keyframes inflate { from { scale: 0.6; } }
+@keyframes vanish { to { opacity: 0; } }
+@keyframes squeeze { 30% { scale: 1.06 0.94; } 70% { scale: 0.94 1.06; } }
+@keyframes rattle { 25% { translate: -6px 2px; } 75% { translate: 6px -2px; } }
