@@ -3,10 +3,11 @@ import ./balloon { Sheen }
 import ./board { Board }
 import ./hand { Hand }
 import ./play
+import ./pointer { CarriedBalloon }
 import ./scenery { Hills, Sky }
 
 view Page() {
-  <main class="dark">
+  <main class="dark" on.keydown.escape={play.put_down()}>
     <Sheen/>
     <Sky/>
     <header><h1>"A Sky Full of Balloons"</h1></header>
@@ -20,5 +21,6 @@ view Page() {
         <Board/>
       </Zoomable>
     </div>
+    <CarriedBalloon/>
   </main>
 }

@@ -2,7 +2,7 @@
 import page { Window }
 import ./balloon { Balloon }
 import ./gap { Gap }
-import ./layout { Disc, disc_of, gap_at, outline_of, radius_of }
+import ./layout { Disc, disc_of, outline_of, radius_of }
 import ./play
 import ./pointer
 import ./rigging { Mesh, Rigging, Tag }
@@ -15,9 +15,9 @@ pub view Board() {
     role="group"
     aria-label="The net"
     class.choosing={play.held is not none}
-    on.pointermove={play.aim(gap_under(event))}
-    on.pointerleave={play.aim(none)}
-    on.click={if gap_under(event) is some(gap) { play.drop_in(gap) }}
+    on.pointermove={pointer.hover(event)}
+    on.pointerleave={pointer.leave()}
+    on.click={pointer.click(event)}
   >
     <Mesh/>
     if play.aimed is some(gap) { <path class="aimed" d={outline_of(play.rim, gap)}/> }
@@ -38,10 +38,6 @@ pub view Board() {
 fn key_of(gap: Gap) -> (Int, Int, Int) {
   balloon = gap.balloon()
   (balloon.number, balloon.x, balloon.y)
-}
-
-fn gap_under(event: PointerEvent) -> Gap? {
-  gap_at(play.game.net, try pointer.in_net(event.client_x, event.client_y))
 }
 
 // A pointer can click anywhere in a gap. This dot marks it, and is its button for the keyboard.

@@ -15,6 +15,7 @@ h2 { font-size: 1.35rem; }
   border-radius: 1rem;
   background: none;
   cursor: grab;
+  touch-action: none;
   user-select: none;
   -webkit-user-select: none;
 }

@@ -1,7 +1,9 @@
 // The balloons that are still to be placed.
 import page { Window }
+import extra/gestures
 import ./balloon { LooseBalloon }
 import ./play
+import ./pointer
 
 pub view Hand() {
   <header>
@@ -17,11 +19,40 @@ pub view Hand() {
 
 view Slot(number: Int) {
   live count = play.game.hand.count(other => other == number)
+  var pointers = gestures.Pointers.new()
+
+  // This outlasts the drag, since the browser follows a drag with a click that has to be ignored.
+  var has_dragged = false
+
+  fn press(event: PointerEvent) {
+    @has_dragged = false
+    if event.button == 0 and @count > 0 { @pointers.press(event) }
+  }
+
+  fn move(event: PointerEvent) {
+    if @pointers.move(event) is none { return }
+    if not @has_dragged { play.pick(number) }
+    @has_dragged = true
+    if play.held == number { pointer.drag(event) }
+  }
+
+  // By now, Escape or a second finger may have taken the balloon away.
+  fn lift(event: PointerEvent) {
+    @pointers.lift(event)
+    if not @has_dragged { return }
+    if play.held == number { pointer.let_go() } else if play.held is none { pointer.leave() }
+  }
+
+  fn cancel(event: PointerEvent) {
+    @pointers.cancel(event)
+    if @has_dragged { pointer.abandon_drag() }
+  }
 
   fn toggle(event: PointerEvent) {
+    is_from_keyboard = event.click_count == 0
+    if @has_dragged and not is_from_keyboard { return }
     if play.held == number { return play.put_down() }
     play.pick(number)
-    is_from_keyboard = event.click_count == 0
     if is_from_keyboard { Window.focus_match("#net .gap", 0) }
   }
 
@@ -30,6 +61,10 @@ view Slot(number: Int) {
     aria-label={if @count > 1 { "Balloon {number}, {@count} left" } else { "Balloon {number}" }}
     aria-pressed={play.held == number}
     disabled={@count == 0}
+    on.pointerdown={press(event)}
+    on.pointermove={move(event)}
+    on.pointerup={lift(event)}
+    on.pointercancel={cancel(event)}
     on.click={toggle(event)}
   >
     <span

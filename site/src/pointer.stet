@@ -1,10 +1,80 @@
-// Where the pointer is, as the net sees it.
+// Follows the pointer while it aims at a gap or carries a balloon.
 import page
-import ./layout { Point, net_radius }
+import ./balloon { LooseBalloon }
+import ./gap { Gap }
+import ./layout { Point, gap_at, net_radius, radius_of }
+import ./play
 
-// Converts a position in the window. The net is measured each time, since it can be zoomed.
-pub fn in_net(x: F64, y: F64) -> Point? {
-  box = try page.rect("#net .air")
+// A dragged balloon floats this many pixels above a finger, which would otherwise hide it.
+const finger_clearance = 56.0
+
+// Where the held balloon is drawn, in the window's pixels.
+data Carry { center: Point, net_width: F64 }
+
+var carry: Carry? = none
+
+// The net is measured each time, since it can be zoomed.
+fn net_box() -> page.Rect? { page.rect("#net .air") }
+
+fn in_net(position: Point) -> Point? {
+  box = try net_box()
   scale = 2.0 * net_radius / box.width
-  Point { x: (x - box.x) * scale - net_radius, y: (y - box.y) * scale - net_radius }
+  Point {
+    x: (position.x - box.x) * scale - net_radius,
+    y: (position.y - box.y) * scale - net_radius,
+  }
+}
+
+fn gap_under(position: Point) -> Gap? { gap_at(play.game.net, try in_net(position)) }
+
+fn position_of(event: PointerEvent) -> Point { Point { x: event.client_x, y: event.client_y } }
+
+fn move_to(position: Point) {
+  @carry = net_box().map(box => Carry { center: position, net_width: box.width })
+  play.aim(gap_under(position))
+}
+
+pub fn hover(event: PointerEvent) {
+  if not event.touch { move_to(position_of(event)) }
+}
+
+pub fn leave() {
+  @carry = none
+  play.aim(none)
+}
+
+pub fn click(event: PointerEvent) {
+  if gap_under(position_of(event)) is some(gap) { play.drop_in(gap) }
+}
+
+pub fn drag(event: PointerEvent) {
+  lift = if event.touch { finger_clearance } else { 0.0 }
+  move_to(Point { x: event.client_x, y: event.client_y - lift })
+}
+
+// Ends a drag. A balloon that isn't over a gap goes back to the hand, and that's not a miss.
+pub fn let_go() {
+  if @carry is some(carry) and gap_under(carry.center) is some(gap) { play.drop_in(gap) }
+  abandon_drag()
+}
+
+pub fn abandon_drag() {
+  play.put_down()
+  leave()
+}
+
+// The held balloon is shown at its true size, so that it can be judged by eye.
+pub view CarriedBalloon() {
+  number = play.held else return
+
+  if @carry is some(carry) {
+    <div
+      id="carried"
+      style.left="{carry.center.x}px"
+      style.top="{carry.center.y}px"
+      style.width="{carry.net_width * radius_of(play.rim, number) / net_radius}px"
+    >
+      <LooseBalloon number={number}/>
+    </div>
+  }
 }

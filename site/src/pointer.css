@@ -1,0 +1,8 @@
+#carried {
+  position: fixed;
+  translate: -50% -50%;
+  border-radius: 50%;
+  box-shadow: 0 0 0 1px var(--ink), 0 0.4rem 1rem rgb(20 10 50 / 0.45);
+  opacity: 0.88;
+  pointer-events: none;
+}

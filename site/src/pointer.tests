@@ -1,0 +1,64 @@
+import test_tabs { BrowserTab, css, open_blank_tab, open_tab, wait }
+import ./helpers { lower_half, middle, place, placed, slot, text_of, upper_left }
+
+with test_tabs
+
+fn drag_over(tab: BrowserTab, number: Int, point: (F64, F64)) {
+  tab.hover(slot(number))
+  tab.pointer_down()
+  tab.point_at(css("#net"), point.0, point.1)
+}
+
+fn open_touch_screen() -> BrowserTab {
+  tab = open_blank_tab()
+  tab.add_touch_screen()
+  tab.visit("/")
+  tab
+}
+
+test "a dragged balloon has its true size, and lands where it's let go" {
+  tab = open_tab("/")
+  drag_over(tab, 6, upper_left)
+  net_width = tab.bounding_box(css("#net .air")).width
+  expect F64(tab.bounding_box(css("#carried")).width).is_near(F64(net_width) / 6.0, 1.0)
+  tab.pointer_up()
+  expect placed(tab) == "2 2 3 6"
+  expect tab.count(css("#carried, #hand [aria-pressed=true]")) == 0
+}
+
+test "a balloon that's let go in the sky goes back to the hand" {
+  tab = open_tab("/")
+  drag_over(tab, 3, (480.0, 480.0))
+  expect tab.count(css("#carried, #hand [aria-pressed=true]")) == 2
+  tab.pointer_up()
+  expect tab.count(css("#carried, #hand [aria-pressed=true], .misfit")) == 0
+}
+
+test "Escape ends a drag, even if the pointer goes on moving" {
+  tab = open_tab("/")
+  drag_over(tab, 3, middle)
+  tab.press("escape")
+  tab.point_at(css("#net"), lower_half.0, lower_half.1)
+  tab.pointer_up()
+  expect placed(tab) == "2 2 3"
+}
+
+test "a drop finds its gap in a net that's zoomed in" {
+  tab = open_tab("/")
+  tab.click("Zoom in")
+  wait(1s)
+  place(tab, 6, (20.0, -140.0))
+  expect text_of(tab, "#news").starts_with("6 is too big for the gap between 2, 2 and 3.")
+}
+
+test "a finger can drag a balloon, and a second finger takes over from the first" {
+  tab = open_touch_screen()
+  tab.finger_down(slot(6), 25.0, 25.0)
+  tab.finger_move(css("#net"), -250.0, -250.0)
+  tab.finger_down(slot(3), 25.0, 25.0, finger: 2)
+  tab.finger_move(css("#net"), 0.0, 430.0, finger: 2)
+  tab.finger_up()
+  expect placed(tab) == "2 2 3"
+  tab.finger_up(finger: 2)
+  expect placed(tab) == "2 2 3 3"
+}
