@@ -11,4 +11,5 @@ header { grid-area: header; padding: 1.5rem 0 0 1.5rem; }
 .stage { grid-area: stage; position: relative; min-height: 0; }
 
 .tray { grid-area: hand; align-self: center; margin-right: 1.5rem; --slot: 4rem; }
+.notes { grid-area: notes; margin: 1.5rem 0 0 1.5rem; }
 #news { min-height: 3lh; text-align: center; text-wrap: balance; }

@@ -2,6 +2,7 @@ import extra/zoomable { Zoomable }
 import ./balloon { Sheen }
 import ./board { Board }
 import ./hand { Hand }
+import ./notebook { Notebook }
 import ./play
 import ./pointer { CarriedBalloon }
 import ./scenery { Hills, Sky }
@@ -21,6 +22,7 @@ view Page() {
         <Board/>
       </Zoomable>
     </div>
+    <div class="notes"><Notebook/></div>
     <CarriedBalloon/>
   </main>
 }

@@ -1,7 +1,8 @@
 #net { user-select: none; -webkit-user-select: none; -webkit-tap-highlight-color: transparent; cursor: default; }
-#net:has(.aimed) { cursor: pointer; }
+#net.aiming { cursor: pointer; }
 
-.aimed { fill: var(--cream); fill-opacity: 0.3; }
+.lit { fill: var(--cream); fill-opacity: 0.3; }
+.ring { fill: none; pointer-events: none; }
 
 .gap { fill: var(--cream); opacity: 0.45; outline: none; transition: opacity 0.2s; }
 .choosing .gap { opacity: 1; }

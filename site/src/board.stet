@@ -1,6 +1,7 @@
 // The net that's being filled.
 import page { Window }
 import ./balloon { Balloon }
+import ./circle { Circle }
 import ./gap { Gap }
 import ./layout { Disc, disc_of, outline_of, radius_of }
 import ./play
@@ -9,23 +10,27 @@ import ./rigging { Mesh, Rigging, Tag }
 import ./words { whereabouts }
 
 pub view Board() {
+  live lit: Gap? = if play.shown is some(gap) and play.game.net.is_open(gap) { gap } else { none }
+
   <svg
     id="net"
     viewBox="-530 -540 1060 1240"
     role="group"
     aria-label="The net"
     class.choosing={play.held is not none}
+    class.aiming={play.aimed is not none}
     on.pointermove={pointer.hover(event)}
     on.pointerleave={pointer.leave()}
     on.click={pointer.click(event)}
   >
     <Mesh/>
-    if play.aimed is some(gap) { <path class="aimed" d={outline_of(play.rim, gap)}/> }
+    if @lit is some(gap) { <path class="lit" d={outline_of(play.rim, gap)}/> }
     for balloon in play.game.net.balloons() key (balloon.number, balloon.x, balloon.y) {
       <g class="placed"><Balloon number={balloon.number} disc={disc_of(play.rim, balloon)}/></g>
     }
     <Rigging/>
     <Tag number={play.rim.number}/>
+    if play.knows_pattern and play.shown is some(gap) { <Rings gap={gap}/> }
     for gap in play.game.net.open_gaps().sorted_by(gap => gap.number()) key key_of(gap) {
       <GapButton gap={gap}/>
     }
@@ -38,6 +43,34 @@ pub view Board() {
 fn key_of(gap: Gap) -> (Int, Int, Int) {
   balloon = gap.balloon()
   (balloon.number, balloon.x, balloon.y)
+}
+
+// Marks the circles in the notebook's sum, or the balloon that the sum came to.
+view Rings(gap: Gap) {
+  if play.game.net.is_open(gap) {
+    <Ring circle={gap.a}/>
+    <Ring circle={gap.b}/>
+    <Ring circle={gap.c}/>
+    <Ring circle={gap.far} is_far={true}/>
+  } else {
+    <Ring circle={gap.balloon()}/>
+  }
+}
+
+view Ring(circle: Circle, is_far: Bool = false) {
+  disc = disc_of(play.rim, circle)
+  width = if circle == play.rim { 11.0 } else { min(disc.radius * 0.14, 7.0) }
+  radius = (disc.radius - width / 2.0).abs()
+
+  <g
+    class="ring"
+    class.far={is_far}
+    transform="translate({disc.center.x} {disc.center.y})"
+    stroke-width={width}
+  >
+    <circle r={radius} stroke="#26173f"/>
+    <circle r={radius} stroke="#fff" stroke-dasharray={if is_far { width * 2.5 } else { 0.0 }}/>
+  </g>
 }
 
 // A pointer can click anywhere in a gap. This dot marks it, and is its button for the keyboard.

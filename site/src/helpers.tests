@@ -5,6 +5,8 @@ import test_tabs { BrowserTab, css }
 pub const lower_half = (0.0, 333.0)
 pub const upper_left = (-250.0, -333.0)
 pub const upper_right = (250.0, -333.0)
+pub const lower_left = (-250.0, 333.0)
+pub const lower_right = (250.0, 333.0)
 pub const middle = (0.0, -133.0)
 
 pub fn slot(number: Int) -> Text {
@@ -20,6 +22,11 @@ pub fn click_at(tab: BrowserTab, point: (F64, F64)) {
 pub fn place(tab: BrowserTab, number: Int, point: (F64, F64)) {
   tab.click(slot(number))
   click_at(tab, point)
+}
+
+pub fn fill_first_net(tab: BrowserTab) {
+  place(tab, 3, lower_half)
+  for point in [upper_left, upper_right, lower_left, lower_right] { place(tab, 6, point) }
 }
 
 pub fn placed(tab: BrowserTab) -> Text { tab.texts(css("#net .placed text")).join(" ") }

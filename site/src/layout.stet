@@ -47,6 +47,11 @@ pub fn gap_at(net: Net, point: Point) -> Gap? {
   if distance_to_gap(net.rim, nearest, point) <= slack { nearest } else { none }
 }
 
+// The gap whose balloon the point is on. The first three balloons have none.
+pub fn filled_gap_at(net: Net, point: Point) -> Gap? {
+  net.filled.first_where(gap => disc_of(net.rim, gap.balloon()).depth_of(point) >= 0.0)
+}
+
 fn distance_to_gap(rim: Circle, gap: Gap, point: Point) -> F64 {
   disc_of(rim, gap.balloon()).center.distance_to(point)
 }

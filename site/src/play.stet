@@ -9,8 +9,15 @@ pub var news = News.dawn
 // The gap under the pointer or the keyboard's focus.
 pub var aimed: Gap? = none
 
+// The gap that was last clicked or tried, which may have been filled since.
+pub var studied: Gap? = none
+
 pub live game = @attempt.game
 pub live rim = @game.net.rim
+pub live shown: Gap? = if @aimed is some(gap) { gap } else { @studied }
+
+// The first net is filled by eye, and the pattern is the reward.
+pub live knows_pattern = @attempt.level != :first_light or @game.is_won()
 
 // Whatever happens next puts the balloon down, so a second click can't drop it twice.
 pub live held: Int? = if @news is :picked(number) { number } else { none }
@@ -23,7 +30,11 @@ pub fn put_down() {
 
 pub fn aim(gap: Gap?) { @aimed = gap }
 
+pub fn study(gap: Gap?) { @studied = gap }
+
+// Tries the held balloon in the gap. If none is held, this only studies the gap.
 pub fn drop_in(gap: Gap) {
+  @studied = gap
   number = @held else return
   if @attempt.drop(number, gap) is none { return }
   @news = :dropped(number, gap)

@@ -2,7 +2,7 @@
 import page
 import ./balloon { LooseBalloon }
 import ./gap { Gap }
-import ./layout { Point, gap_at, net_radius, radius_of }
+import ./layout { Point, filled_gap_at, gap_at, net_radius, radius_of }
 import ./play
 
 // A dragged balloon floats this many pixels above a finger, which would otherwise hide it.
@@ -44,7 +44,15 @@ pub fn leave() {
 }
 
 pub fn click(event: PointerEvent) {
-  if gap_under(position_of(event)) is some(gap) { play.drop_in(gap) }
+  point = in_net(position_of(event)) else return
+  filled = filled_gap_at(play.game.net, point)
+
+  // The edge of a balloon counts as part of the gap beside it, but only for a drop.
+  if gap_at(play.game.net, point) is some(gap) and (filled is none or play.held is not none) {
+    play.drop_in(gap)
+  } else {
+    play.study(filled)
+  }
 }
 
 pub fn drag(event: PointerEvent) {

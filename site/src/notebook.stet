@@ -1,0 +1,74 @@
+// Shows the whole-number pattern at work in one gap. It leaves the last step to the player.
+import ./circle { Circle }
+import ./gap { Gap }
+import ./play
+import ./words { signed }
+
+pub view Notebook() {
+  <section id="notebook" class="panel">
+    if not play.knows_pattern {
+      <h2>"A hidden pattern"</h2>
+      <p>"The higher its number, the smaller a balloon is."</p>
+      <p class="detail">
+        "The numbers around a gap give away the one that fits. Fill this net by eye, and you'll "
+        "learn how."
+      </p>
+    } else if play.shown is some(gap) {
+      <h2>"The pattern"</h2>
+      <Working gap={gap} is_filled={play.game.net.filled.has(gap)}/>
+    } else {
+      <h2>"The pattern"</h2>
+      <p>
+        "Add a gap's three sides, double that, and take away the other circle that they all touch."
+      </p>
+      <p class="detail">
+        "The net counts as {signed(play.rim.number)}, since it curves the other way. "
+        "Point at a gap to see its sum."
+      </p>
+    }
+  </section>
+}
+
+view Working(gap: Gap, is_filled: Bool) {
+  sides = gap.a.number + gap.b.number + gap.c.number
+  far = gap.far.number
+
+  <div class="working">
+    <p>
+      "2 × (" <Term circle={gap.a}/> " + " <Term circle={gap.b}/> " + " <Term circle={gap.c}/>
+      ") − " <Term circle={gap.far} is_far={true}/>
+    </p>
+    <p>
+      "= {2 * sides} {if far < 0 { "+" } else { "−" }} {far.abs()} = "
+      <strong>
+        if is_filled { "{gap.number()}" } else { "?" }
+      </strong>
+    </p>
+  </div>
+  if is_filled {
+    <Relation numbers={[gap.a.number, gap.b.number, gap.c.number, gap.number()]}/>
+  } else {
+    <p class="detail">
+      "Solid rings mark the gap's three sides. The dashed ring is the other circle that they all touch."
+    </p>
+  }
+}
+
+view Term(circle: Circle, is_far: Bool = false) {
+  <span
+    class="term tint-{circle.number.floor_mod(12)}"
+    class.rim={circle.number < 0}
+    class.far={is_far}
+  >
+    {signed(circle.number)}
+  </span>
+}
+
+view Relation(numbers: [Int]) {
+  squares = numbers.sum(number => number * number)
+
+  <p class="detail">
+    "When four circles touch, their sum squared is twice the sum of their squares: "
+    <span id="relation">"{numbers.sum()}² = 2 × {squares.with_commas()}"</span> "."
+  </p>
+}
