@@ -4,17 +4,18 @@
 
 :root {
   --font-heading: "Iowan Old Style", "Palatino Linotype", Palatino, Georgia, serif;
+  --font-size: 1rem;
   --radius: 14px;
   --ink: #26173f;
   --cream: #fff4e0;
   --faint: #ddd3ee;
   --gold: #ffd27d;
   --rope: #f3d9ae;
-  --glass: rgb(24 18 58 / 0.68);
+  --glass: rgb(24 18 58 / 0.78);
 }
 
 body { background: #1d1838; color: var(--cream); }
-h1, h2 { font-weight: 500; }
+h1, h2 { font-family: var(--font-heading); font-weight: 500; }
 
 /* A balloon's color is its number's remainder by 12. Any one net has only four remainders:
    0 1 4 9, or 0 5 8 9, or 2 3 6 11, or 3 6 7 10. Each of those sets has to look good together. */
@@ -33,9 +34,15 @@ h1, h2 { font-weight: 500; }
 
 .panel {
   display: grid;
+  align-content: start;
   gap: 0.75rem;
   padding: 1.1rem;
   border: 1px solid rgb(255 255 255 / 0.12);
   border-radius: 1.25rem;
   background: var(--glass);
+}
+.panel > * { margin: 0; }
+
+@media (prefers-reduced-motion: reduce) {
+  * { animation-duration: 0s !important; transition: none !important; }
 }

@@ -13,3 +13,14 @@ header { grid-area: header; padding: 1.5rem 0 0 1.5rem; }
 .tray { grid-area: hand; align-self: center; margin-right: 1.5rem; --slot: 4rem; }
 .notes { grid-area: notes; margin: 1.5rem 0 0 1.5rem; }
 #news { min-height: 3lh; text-align: center; text-wrap: balance; }
+
+h1 { font-size: 2.5rem; line-height: 1.05; color: var(--cream); }
+#level { margin-top: 0.5rem; color: var(--gold); }
+.tray:focus { outline: none; }
+
+/* The net pulls away first, and then the view catches up with it while the ground falls away. */
+.craft { height: 100%; }
+.flying :global(.zoomable-frame) { animation: rise 6s 1.6s ease-in-out forwards, sway 9s 7.6s ease-in-out infinite; }
+
+@keyframes rise { 50% { translate: 0 -15%; scale: 0.74; } to { translate: 0 -2%; scale: 0.9; } }
+@keyframes sway { 50% { transform: translateY(-2%); } }

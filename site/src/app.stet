@@ -1,28 +1,56 @@
-import extra/zoomable { Zoomable }
+import extra/zoomable { Zoom, Zoomable }
 import ./balloon { Sheen }
 import ./board { Board }
+import ./flight { Farewell }
 import ./hand { Hand }
+import ./levels { Level }
 import ./notebook { Notebook }
 import ./play
 import ./pointer { CarriedBalloon }
 import ./scenery { Hills, Sky }
 
+live level = play.attempt.level
+live is_flying = play.game.is_won()
+
 view Page() {
   <main class="dark" on.keydown.escape={play.put_down()}>
     <Sheen/>
-    <Sky/>
-    <header><h1>"A Sky Full of Balloons"</h1></header>
-    <section class="panel tray">
-      <Hand/>
-      <p id="news" role="status">{play.news.sentence()}</p>
+    <Sky is_flying={@is_flying}/>
+    <header>
+      <hgroup>
+        <h1>"A Sky Full of Balloons"</h1>
+        <p id="level">"Net {Int(@level) + 1} of {Level.all.size} · {@level.title}"</p>
+      </hgroup>
+    </header>
+    <section class="panel tray" tabindex="-1">
+      if @is_flying {
+        <Farewell/>
+      } else {
+        <Hand/>
+        <p id="news" role="status">{play.news.sentence()}</p>
+      }
     </section>
-    <div class="stage">
-      <Hills/>
-      <Zoomable label="View of the net" fills={true} wheel_zooms={true}>
-        <Board/>
-      </Zoomable>
-    </div>
+    <Stage key={@level}/>
     <div class="notes"><Notebook/></div>
     <CarriedBalloon/>
   </main>
+}
+
+view Stage() {
+  var zoom = Zoom.new()
+
+  task show_whole_net {
+    restart on @is_flying
+
+    @zoom = Zoom.new()
+  }
+
+  <div class="stage">
+    <Hills is_flying={@is_flying}/>
+    <div class="craft" class.flying={@is_flying}>
+      <Zoomable label="View of the net" zoom={edit @zoom} fills={true} wheel_zooms={true}>
+        <Board/>
+      </Zoomable>
+    </div>
+  </div>
 }

@@ -1,5 +1,7 @@
-import test_tabs { css, open_tab }
-import ./helpers { click_at, lower_half, middle, place, placed, slot, text_of, upper_left }
+import test_tabs { css, open_tab, wait }
+import ./helpers {
+  click_at, fill_first_net, lower_half, middle, place, placed, slot, text_of, upper_left,
+}
 
 with test_tabs
 
@@ -55,4 +57,18 @@ test "the keyboard goes from the hand to the gaps and back" {
   tab.press("enter")
   tab.press_in("Gap between the net, 2 and 3, at 11 o'clock", "enter")
   expect placed(tab) == "2 2 3 3 6"
+}
+
+test "a filled net rises with its lace, and leads to the next" {
+  tab = open_tab("/")
+  expect tab.count(css("#lace, .flying")) == 0
+  fill_first_net(tab)
+  expect tab.is_visible("Up it goes!") and tab.count(css(".craft.flying #lace")) == 1
+  expect tab.count(css("#lace text", text: "15")) == 2
+  expect tab.is_focused("Next net")
+  wait(3s)
+  tab.click("Next net")
+  expect text_of(tab, "#level") == "Net 2 of 12 · Dewfall"
+  expect placed(tab) == "3 6 7"
+  expect tab.count(css("#lace, .flying")) == 0
 }

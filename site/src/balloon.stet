@@ -1,4 +1,5 @@
 // How a balloon looks, wherever it is.
+import ./lace { tint_of }
 import ./layout { Disc }
 
 // A balloon is drawn at this radius and then scaled, so that its number scales with it.
@@ -35,7 +36,7 @@ pub view LooseBalloon(number: Int) {
 view Skin(number: Int, largest_font: F64) {
   fitting_font = if number < 100 { 58.0 } else { 45.0 }
 
-  <g class="skin tint-{number % 12}">
+  <g class="skin tint-{tint_of(number)}">
     <circle class="rubber" r={drawn_radius}/>
     <circle r={drawn_radius} fill="url(#sheen)"/>
     <path class="glint" d="M-38 -17 A41.6 41.6 0 0 1 -19 -37"/>

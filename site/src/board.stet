@@ -2,6 +2,7 @@
 import page { Window }
 import ./balloon { Balloon }
 import ./circle { Circle }
+import ./flight { Lace }
 import ./gap { Gap }
 import ./layout { Disc, disc_of, outline_of, radius_of }
 import ./play
@@ -31,8 +32,12 @@ pub view Board() {
     <Rigging/>
     <Tag number={play.rim.number}/>
     if play.knows_pattern and play.shown is some(gap) { <Rings gap={gap}/> }
-    for gap in play.game.net.open_gaps().sorted_by(gap => gap.number()) key key_of(gap) {
-      <GapButton gap={gap}/>
+    if play.game.is_won() {
+      <Lace net={play.game.net}/>
+    } else {
+      for gap in play.game.net.open_gaps().sorted_by(gap => gap.number()) key key_of(gap) {
+        <GapButton gap={gap}/>
+      }
     }
     if play.news is :dropped(number, gap) and gap.judge(number) != :fits {
       <Misfit number={number} gap={gap}/>

@@ -1,6 +1,7 @@
 // Shows the whole-number pattern at work in one gap. It leaves the last step to the player.
 import ./circle { Circle }
 import ./gap { Gap }
+import ./lace { tint_of }
 import ./play
 import ./words { signed }
 
@@ -55,11 +56,7 @@ view Working(gap: Gap, is_filled: Bool) {
 }
 
 view Term(circle: Circle, is_far: Bool = false) {
-  <span
-    class="term tint-{circle.number.floor_mod(12)}"
-    class.rim={circle.number < 0}
-    class.far={is_far}
-  >
+  <span class="term tint-{tint_of(circle.number)}" class.rim={circle.number < 0} class.far={is_far}>
     {signed(circle.number)}
   </span>
 }

@@ -15,7 +15,8 @@ test "the pattern stays hidden until the first net is full" {
 test "an open gap's sum is shown without its answer" {
   tab = open_tab("/")
   fill_first_net(tab)
-  click_at(tab, middle)
-  expect text_of(tab, ".working p") == "2 × (2 + 2 + 3) − −1 | = 14 + 1 = ?"
+  tab.click("Next net")
+  tab.focus(css("[aria-label^='Gap between 3, 6 and 7']"))
+  expect text_of(tab, ".working p") == "2 × (3 + 6 + 7) − −2 | = 32 + 2 = ?"
   expect tab.count(css(".ring")) == 4
 }

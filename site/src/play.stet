@@ -1,6 +1,7 @@
 // The game that's on the screen, and everything that the player can do to it.
 import ./attempt { Attempt }
 import ./gap { Gap }
+import ./levels { Level }
 import ./words { News }
 
 pub var attempt = Attempt(:first_light, 0)
@@ -21,6 +22,13 @@ pub live knows_pattern = @attempt.level != :first_light or @game.is_won()
 
 // Whatever happens next puts the balloon down, so a second click can't drop it twice.
 pub live held: Int? = if @news is :picked(number) { number } else { none }
+
+pub fn begin(level: Level, seed: Int = 0) {
+  @attempt = Attempt(level, seed)
+  @news = :dawn
+  @aimed = none
+  @studied = none
+}
 
 pub fn pick(number: Int) { @news = :picked(number) }
 

@@ -25,7 +25,10 @@ fn in_net(position: Point) -> Point? {
   }
 }
 
-fn gap_under(position: Point) -> Gap? { gap_at(play.game.net, try in_net(position)) }
+fn gap_under(position: Point) -> Gap? {
+  if play.game.is_won() { return none }
+  gap_at(play.game.net, try in_net(position))
+}
 
 fn position_of(event: PointerEvent) -> Point { Point { x: event.client_x, y: event.client_y } }
 
@@ -48,7 +51,7 @@ pub fn click(event: PointerEvent) {
   filled = filled_gap_at(play.game.net, point)
 
   // The edge of a balloon counts as part of the gap beside it, but only for a drop.
-  if gap_at(play.game.net, point) is some(gap) and (filled is none or play.held is not none) {
+  if gap_under(position_of(event)) is some(gap) and (filled is none or play.held is not none) {
     play.drop_in(gap)
   } else {
     play.study(filled)

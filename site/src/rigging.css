@@ -1,6 +1,6 @@
 .air { fill: rgb(24 18 66 / 0.5); }
 .cords { fill: none; stroke: var(--rope); stroke-width: 1.4; stroke-opacity: 0.2; }
-.lines { fill: none; stroke: var(--rope); stroke-width: 3.5; }
+.lines { fill: none; stroke: #d3a874; stroke-width: 4; }
 .hoop { fill: none; stroke: var(--rope); stroke-width: 11; }
 .twist { fill: none; stroke: #b98d5f; stroke-width: 11; stroke-dasharray: 0.4 1.6; }
 .basket { fill: #a9683c; }

@@ -43,3 +43,9 @@
   background: #fff3cf;
   box-shadow: 0 0 3rem 1rem #ffdf9e, 0 0 10rem 5rem #ffb27a99;
 }
+
+.daylight { position: absolute; inset: 0; opacity: 0; background: linear-gradient(#1d4390, #4d8ad0 45%, #b4cdea 78%, #ffe6c2); }
+
+.flying .daylight { opacity: 1; transition: opacity 5s 2s; }
+.flying .cloud { opacity: 0.55; transform: translateY(22vh); transition: opacity 5s 2s, transform 6s 2.5s ease-in-out; }
+.land.flying { translate: 0 90vh; transition: translate 7s 2.8s ease-in; }

@@ -1,7 +1,7 @@
 // The dawn sky and the hills. None of it takes part in the game.
 
-pub view Sky() {
-  <div class="sky" aria-hidden="true">
+pub view Sky(is_flying: Bool) {
+  <div class="sky" class.flying={is_flying} aria-hidden="true">
     <svg class="stars">
       for star in 1..=70 {
         // Squares and cubes modulo a prime scatter well enough for stars.
@@ -12,13 +12,14 @@ pub view Sky() {
         />
       }
     </svg>
+    <div class="daylight"></div>
     for cloud in 1..=4 { <div class="cloud cloud-{cloud}"></div> }
   </div>
 }
 
 // The ground is level with the bottom of the element that this is drawn in.
-pub view Hills() {
-  <div class="land" aria-hidden="true">
+pub view Hills(is_flying: Bool) {
+  <div class="land" class.flying={is_flying} aria-hidden="true">
     <div class="sun"></div>
     <svg viewBox="0 0 1600 200" preserveAspectRatio="none">
       <path class="far" d="M0 70 Q140 0 320 55 T640 70 T980 60 T1300 50 T1600 20 V200 H0 Z"/>
