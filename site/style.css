@@ -16,6 +16,8 @@
 
 body { background: #1d1838; color: var(--cream); }
 h1, h2 { font-family: var(--font-heading); font-weight: 500; }
+button:not(.primary, .plain, .ghost) { border-color: rgb(255 255 255 / 0.2); background: #352c63; }
+button:not(.primary, .plain, .ghost):enabled:hover { background: #483d80; }
 
 /* A balloon's color is its number's remainder by 12. Any one net has only four remainders:
    0 1 4 9, or 0 5 8 9, or 2 3 6 11, or 3 6 7 10. Each of those sets has to look good together. */

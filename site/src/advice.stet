@@ -4,6 +4,12 @@ import ./gap { Gap }
 
 pub type Advice = fill(Gap) | take_back(Gap)
 
+pub fn Advice.gap(self) -> Gap {
+  match self {
+    :fill(gap) | :take_back(gap) => gap
+  }
+}
+
 // Returns none if the game is won.
 pub fn advise(game: Game) -> Advice? {
   if game.is_won() { return none }

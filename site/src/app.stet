@@ -1,6 +1,7 @@
 import extra/zoomable { Zoom, Zoomable }
 import ./balloon { Sheen }
 import ./board { Board }
+import ./controls { Controls }
 import ./flight { Farewell }
 import ./hand { Hand }
 import ./levels { Level }
@@ -27,7 +28,8 @@ view Page() {
         <Farewell/>
       } else {
         <Hand/>
-        <p id="news" role="status">{play.news.sentence()}</p>
+        <p id="news" role="status">{play.news.sentence(play.attempt)}</p>
+        <Controls/>
       }
     </section>
     <Stage key={@level}/>
@@ -40,6 +42,7 @@ view Stage() {
   var zoom = Zoom.new()
 
   task show_whole_net {
+    run while @is_flying or play.hinted is not none
     restart on @is_flying
 
     @zoom = Zoom.new()

@@ -51,11 +51,11 @@ test "nothing is dropped unless a balloon is held over a gap" {
 test "the keyboard goes from the hand to the gaps and back" {
   tab = open_tab("/")
   tab.press_in(slot(3), "enter")
-  expect tab.is_focused("Gap between the net, 2 and 2, at 6 o'clock")
+  expect tab.is_focused("Gap between the net, 2 and 2, 180° clockwise from the top")
   tab.press("space")
   expect tab.is_focused(slot(6))
   tab.press("enter")
-  tab.press_in("Gap between the net, 2 and 3, at 11 o'clock", "enter")
+  tab.press_in("Gap between the net, 2 and 3, 323° clockwise from the top", "enter")
   expect placed(tab) == "2 2 3 3 6"
 }
 

@@ -10,6 +10,16 @@
 
 .placed :global(.skin) { animation: inflate 0.55s cubic-bezier(0.3, 1.5, 0.5, 1); }
 
+.beacon {
+  fill: none;
+  stroke: #fff;
+  stroke-width: 5;
+  pointer-events: none;
+  transform-box: fill-box;
+  transform-origin: center;
+  animation: home-in 1.4s ease-out infinite;
+}
+
 .misfit { pointer-events: none; animation: vanish 0.5s 1.5s forwards; }
 .misfit :global(.skin) { opacity: 0.85; }
 .misfit :global(.rubber) { stroke: var(--ink); stroke-width: 2; }
@@ -18,6 +28,7 @@
 .refusing { fill: none; stroke: #fff; stroke-width: 3; stroke-dasharray: 7 6; stroke-linejoin: round; }
 
 @keyframes inflate { from { scale: 0.6; } }
+@keyframes home-in { from { scale: 2.6; opacity: 0; } }
 @keyframes vanish { to { opacity: 0; } }
 @keyframes squeeze { 30% { scale: 1.06 0.94; } 70% { scale: 0.94 1.06; } }
 @keyframes rattle { 25% { translate: -6px 2px; } 75% { translate: 6px -2px; } }

@@ -39,6 +39,7 @@ pub view Board() {
         <GapButton gap={gap}/>
       }
     }
+    if play.hinted is some(gap) { <Beacon gap={gap}/> }
     if play.news is :dropped(number, gap) and gap.judge(number) != :fits {
       <Misfit number={number} gap={gap}/>
     }
@@ -104,6 +105,12 @@ view GapButton(gap: Gap) {
     on.keydown.enter.prevent={choose_by_key()}
     on.keydown.space.prevent={choose_by_key()}
   />
+}
+
+view Beacon(gap: Gap) {
+  disc = disc_of(play.rim, gap.balloon())
+
+  <circle class="beacon" cx={disc.center.x} cy={disc.center.y} r={min(disc.radius + 14.0, 44.0)}/>
 }
 
 // A rejected balloon shows in the gap at its true size for a moment, so that the player sees why.

@@ -1,5 +1,6 @@
 // What's shown once a net is full.
 import icons { Icon }
+import ./attempt { Star }
 import ./balloon { Balloon }
 import ./circle { Circle }
 import ./lace { lace_of, threads_of }
@@ -41,6 +42,17 @@ pub view Threads(rim: Circle, circles: [Circle]) {
 
 pub view Farewell() {
   <h2>"Up it goes!"</h2>
+  <ul id="stars">
+    for star in Star.all {
+      is_earned = play.attempt.has_earned(star)
+      <li class.earned={is_earned}>
+        <span role="img" aria-label={if is_earned { "Earned" } else { "Not earned" }}>
+          <Icon name={icons.star}/>
+        </span>
+        {star.label}
+      </li>
+    }
+  </ul>
   if play.attempt.level == :first_light {
     <p>
       "Here's the secret. Add a gap's three sides, double that, and take away the other circle "

@@ -1,5 +1,7 @@
 // Steps and questions that the page tests share.
 import test_tabs { BrowserTab, css }
+import ./levels { Level }
+import ./words { whereabouts }
 
 // These are the gaps of the first level, where they're drawn.
 pub const lower_half = (0.0, 333.0)
@@ -27,6 +29,20 @@ pub fn place(tab: BrowserTab, number: Int, point: (F64, F64)) {
 pub fn fill_first_net(tab: BrowserTab) {
   place(tab, 3, lower_half)
   for point in [upper_left, upper_right, lower_left, lower_right] { place(tab, 6, point) }
+}
+
+// Uses the keyboard, which needs no layout. `sides` is as in "the net, 21 and 29".
+pub fn place_between(tab: BrowserTab, number: Int, sides: Str) {
+  tab.press_in(slot(number), "enter")
+  tab.press_in(css("[aria-label^='Gap between {sides},']"), "enter")
+}
+
+pub fn play_solution(tab: BrowserTab, level: Level) {
+  solution = level.game(0).solution
+  for gap in solution.filled {
+    tab.press_in(slot(gap.number()), "enter")
+    tab.press_in("Gap {whereabouts(solution.rim, gap)}", "enter")
+  }
 }
 
 pub fn placed(tab: BrowserTab) -> Text { tab.texts(css("#net .placed text")).join(" ") }

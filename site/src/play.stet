@@ -5,7 +5,7 @@ import ./levels { Level }
 import ./words { News }
 
 pub var attempt = Attempt(:first_light, 0)
-pub var news = News.dawn
+pub var news = News.nothing
 
 // The gap under the pointer or the keyboard's focus.
 pub var aimed: Gap? = none
@@ -16,16 +16,28 @@ pub var studied: Gap? = none
 pub live game = @attempt.game
 pub live rim = @game.net.rim
 pub live shown: Gap? = if @aimed is some(gap) { gap } else { @studied }
+pub live hinted: Gap? = if @news is :hinted(advice) { advice.gap() } else { none }
 
 // The first net is filled by eye, and the pattern is the reward.
 pub live knows_pattern = @attempt.level != :first_light or @game.is_won()
 
 // Whatever happens next puts the balloon down, so a second click can't drop it twice.
-pub live held: Int? = if @news is :picked(number) { number } else { none }
+pub live held: Int? = match @news {
+  :picked(number) => number
+  :hinted(:fill(gap)) => gap.number()
+  else => none
+}
+
+// Take back applies to the balloon that was clicked, or else to the latest one.
+pub live retractable: Gap? = if @studied is some(gap) and @game.net.filled.has(gap) {
+  gap
+} else {
+  @game.net.filled.last()
+}
 
 pub fn begin(level: Level, seed: Int = 0) {
   @attempt = Attempt(level, seed)
-  @news = :dawn
+  @news = :nothing
   @aimed = none
   @studied = none
 }
@@ -33,7 +45,7 @@ pub fn begin(level: Level, seed: Int = 0) {
 pub fn pick(number: Int) { @news = :picked(number) }
 
 pub fn put_down() {
-  if @held is not none { @news = :dawn }
+  if @held is not none { @news = :nothing }
 }
 
 pub fn aim(gap: Gap?) { @aimed = gap }
@@ -47,4 +59,20 @@ pub fn drop_in(gap: Gap) {
   if @attempt.drop(number, gap) is none { return }
   @news = :dropped(number, gap)
   @aimed = none
+}
+
+pub fn take_back() {
+  gap = @retractable else return
+  size_before = @game.hand.size
+  @attempt.take_back(gap)
+  @news = :took_back(gap.number(), @game.hand.size - size_before - 1)
+  @aimed = none
+  @studied = gap
+}
+
+pub fn hint() {
+  advice = @attempt.hint() else return
+  @news = :hinted(advice)
+  @aimed = none
+  @studied = advice.gap()
 }

@@ -1,17 +1,43 @@
 // What the page says about the game.
+import ./advice { Advice, is_stuck }
+import ./attempt { Attempt }
 import ./circle { Circle }
 import ./gap { Gap }
 import ./layout { disc_of }
 
 // The latest thing to have happened.
-pub type News = dawn | picked(Int) | dropped(Int, Gap)
+pub type News =
+  | nothing
+  | picked(Int)
+  | dropped(Int, Gap)
+  | took_back(Int, others: Int)
+  | hinted(Advice)
 
-pub fn News.sentence(self) -> Text {
+const dead_end =
+  "Nothing in your hand has a home now. Some balloon fits another gap too, so take it back."
+
+pub fn News.sentence(self, attempt: Attempt) -> Text {
   match self {
-    :dawn => "Pick a balloon, and find the gap where it touches all three sides."
+    :nothing => invitation(attempt)
+    :picked(_) if is_stuck(attempt.game) => dead_end
     :picked(number) => "Now choose a gap for the {number}."
+    :dropped(number, gap) if gap.judge(number) == :fits and is_stuck(attempt.game) => dead_end
     :dropped(number, gap) => describe_drop(number, gap)
+    :took_back(number, 0) => "The {number} is back in your hand."
+    :took_back(number, others) => "The {number} is back in your hand, with {others.with_noun("balloon", "balloons")} that relied on it."
+    :hinted(:fill(gap)) => "Put the {gap.number()} in the marked gap, {between(gap)}."
+    :hinted(:take_back(gap)) =>
+      "This hand can't be finished from here. Take back the {gap.number()} {between(gap)}."
   }
+}
+
+fn invitation(attempt: Attempt) -> Text {
+  if is_stuck(attempt.game) { return dead_end }
+  if attempt.level.forks > 0 and attempt.game.net.filled.is_empty() {
+    return "A number can fit two gaps here. Choose the one that opens a home for a smaller balloon."
+  }
+
+  "Pick a balloon, and find the gap where it touches all three sides."
 }
 
 fn describe_drop(number: Int, gap: Gap) -> Text {
@@ -30,8 +56,8 @@ fn between(gap: Gap) -> Text {
 // Mirrored gaps have the same sides, so this also says which way the gap lies from the middle.
 pub fn whereabouts(rim: Circle, gap: Gap) -> Text {
   center = disc_of(rim, gap.balloon()).center
-  hours = (center.x.atan2(-center.y).to_degrees() / 30.0).round().to_int_clamped(-6, 6)
-  "{between(gap)}, at {if hours > 0 { hours } else { hours + 12 }} o'clock"
+  degrees = center.x.atan2(-center.y).to_degrees().floor_mod(360.0)
+  "{between(gap)}, {degrees.to_fixed(0)}° clockwise from the top"
 }
 
 // A number with a true minus sign.

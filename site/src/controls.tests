@@ -1,0 +1,90 @@
+import test_tabs { BrowserTab, css, open_tab }
+import ./helpers {
+  click_at, fill_first_net, lower_half, lower_left, middle, place, place_between, placed,
+  play_solution, slot, text_of, upper_left,
+}
+import ./levels { Level }
+
+with test_tabs
+
+// The 77 goes into the gap that opens no home for the 128.
+fn take_wrong_turn() -> BrowserTab {
+  tab = open_tab("/")
+  for level in Level.all[..3] {
+    play_solution(tab, level)
+    tab.click("Next net")
+  }
+
+  expect text_of(tab, "#hand text") == "44 | 53 | 77 | 92 | 101 | 128"
+  place_between(tab, 77, "the net, 29 and 32")
+  place_between(tab, 44, "the net, 21 and 29")
+  place_between(tab, 53, "the net, 21 and 32")
+  place_between(tab, 92, "the net, 21 and 53")
+  tab
+}
+
+test "Take back returns the latest balloon, and then the one before" {
+  tab = open_tab("/")
+  place(tab, 3, lower_half)
+  place(tab, 6, upper_left)
+  tab.click("Take back 6")
+  tab.click("Take back 3")
+  expect placed(tab) == "2 2 3" and tab.is_disabled("Take back")
+  expect text_of(tab, "#news") == "The 3 is back in your hand."
+}
+
+test "a clicked balloon comes back with those that relied on it, and no others" {
+  tab = open_tab("/")
+  place(tab, 3, lower_half)
+  place(tab, 6, lower_left)
+  place(tab, 6, upper_left)
+  click_at(tab, lower_half)
+  tab.click("Take back 3")
+  expect text_of(tab, "#news") == "The 3 is back in your hand, with 1 balloon that relied on it."
+  expect placed(tab) == "2 2 3 6" and tab.is_visible("Balloon 6, 3 left")
+}
+
+test "a hint picks up a balloon and marks its gap" {
+  tab = open_tab("/")
+  tab.click("Hint")
+  expect text_of(tab, "#news") == "Put the 3 in the marked gap, between the net, 2 and 2."
+  expect tab.count(css(".beacon")) == 1
+  click_at(tab, lower_half)
+  expect placed(tab) == "2 2 3 3" and tab.count(css(".beacon")) == 0
+}
+
+test "a dead end is announced, and a hint leads out of it" {
+  tab = take_wrong_turn()
+  expect text_of(tab, "#news") == "92 fits exactly, and opens three new gaps."
+  place_between(tab, 101, "the net, 29 and 44")
+  expect text_of(tab, "#news").starts_with("Nothing in your hand has a home now.")
+  tab.click("Hint")
+  expect text_of(tab, "#news").ends_with("Take back the 77 between the net, 29 and 32.")
+  tab.click("Take back 77")
+  place_between(tab, 77, "the net, 21 and 44")
+  place_between(tab, 128, "the net, 21 and 77")
+  expect text_of(tab, "#stars .earned") == "Every balloon placed | No misfits"
+}
+
+test "a misfit costs one star, and a hint or a take-back another" {
+  tab = open_tab("/")
+  (slip, kept) = each(
+    ("none", "No misfits | No hints or take-backs"),
+    ("misfit", "No hints or take-backs"),
+    ("hint", "No misfits"),
+    ("take back", "No misfits"),
+  )
+  if slip == "misfit" { place_between(tab, 3, "2, 2 and 3") }
+  if slip == "hint" {
+    tab.click("Hint")
+    tab.press("escape")
+  }
+
+  if slip == "take back" {
+    place_between(tab, 3, "the net, 2 and 2")
+    tab.click("Take back 3")
+  }
+
+  play_solution(tab, :first_light)
+  expect text_of(tab, "#stars .earned") == "Every balloon placed | {kept}"
+}
