@@ -1,4 +1,6 @@
 import extra/zoomable { Zoom, Zoomable }
+import widgets/dialog
+import widgets/tooltips
 import ./balloon { Sheen }
 import ./board { Board }
 import ./controls { Controls }
@@ -35,6 +37,8 @@ view Page() {
     <Stage key={@level}/>
     <div class="notes"><Notebook/></div>
     <CarriedBalloon/>
+    <dialog.ConfirmDialog/>
+    <tooltips.Tooltips/>
   </main>
 }
 

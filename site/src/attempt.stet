@@ -1,5 +1,7 @@
 // One try at a level, and how well it's going.
+import json { Json }
 import ./advice { Advice, advise }
+import ./circle { Place }
 import ./game { Game }
 import ./gap { Gap, Verdict }
 import ./levels { Level }
@@ -20,6 +22,18 @@ pub type Attempt {
 
 pub fn Attempt.new(level: Level, seed: Int) -> Attempt {
   Attempt { level, seed, game: level.game(seed) }
+}
+
+// A fresh attempt with the level's next hand. Nearby seeds can deal the same one, and the first
+// level has no other.
+pub fn Attempt.redealt(self) -> Attempt {
+  dealt = @level.game(@seed).hand.sorted()
+  for step in 1..=30 {
+    next = Attempt(@level, @seed +% step)
+    if next.game.hand.sorted() != dealt { return next }
+  }
+
+  Attempt(@level, @seed)
 }
 
 pub fn Attempt.drop(edit self, number: Int, gap: Gap) -> Verdict? {
@@ -44,5 +58,34 @@ pub fn Attempt.has_earned(self, star: Star) -> Bool {
     :aloft => true
     :sure_eye => not @has_missed
     :foresight => not @has_had_help
+  }
+}
+
+pub data SavedAttempt { seed: Int, placed: List<Place>, has_missed: Bool, has_had_help: Bool }
+pub SavedAttempt is Json
+
+pub fn Attempt.saved(self) -> SavedAttempt {
+  SavedAttempt {
+    seed: @seed,
+    placed: @game.net.filled.map(gap => gap.balloon().place()),
+    has_missed: @has_missed,
+    has_had_help: @has_had_help,
+  }
+}
+
+// The moves are played again, so nothing that's saved can get around the rules.
+pub fn Attempt.resumed(level: Level, saved: SavedAttempt) -> Attempt {
+  var game = level.game(saved.seed)
+  for place in saved.placed {
+    gap = game.net.open_gaps().first_where(gap => gap.balloon().place() == place) else continue
+    _ = game.drop(gap.number(), gap)
+  }
+
+  Attempt {
+    level,
+    seed: saved.seed,
+    game,
+    has_missed: saved.has_missed,
+    has_had_help: saved.has_had_help,
   }
 }

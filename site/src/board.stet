@@ -26,7 +26,7 @@ pub view Board() {
   >
     <Mesh/>
     if @lit is some(gap) { <path class="lit" d={outline_of(play.rim, gap)}/> }
-    for balloon in play.game.net.balloons() key (balloon.number, balloon.x, balloon.y) {
+    for balloon in play.game.net.balloons() key balloon.place() {
       <g class="placed"><Balloon number={balloon.number} disc={disc_of(play.rim, balloon)}/></g>
     }
     <Rigging/>
@@ -35,7 +35,8 @@ pub view Board() {
     if play.game.is_won() {
       <Lace net={play.game.net}/>
     } else {
-      for gap in play.game.net.open_gaps().sorted_by(gap => gap.number()) key key_of(gap) {
+      for gap in play.game.net.open_gaps().sorted_by(gap => gap.number())
+          key gap.balloon().place() {
         <GapButton gap={gap}/>
       }
     }
@@ -44,11 +45,6 @@ pub view Board() {
       <Misfit number={number} gap={gap}/>
     }
   </svg>
-}
-
-fn key_of(gap: Gap) -> (Int, Int, Int) {
-  balloon = gap.balloon()
-  (balloon.number, balloon.x, balloon.y)
 }
 
 // Marks the circles in the notebook's sum, or the balloon that the sum came to.

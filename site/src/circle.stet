@@ -17,6 +17,11 @@ pub fn Circle.at(number: Int, x: Int, y: Int) -> Circle? {
   Circle { number, x, y, inverse: product / number }
 }
 
+// A circle's number, x and y, which tell it from every other.
+pub type Place = (Int, Int, Int)
+
+pub fn Circle.place(self) -> Place { (@number, @x, @y) }
+
 // The distance between the centers is the sum of the radii. Both sides of that are multiplied by
 // the two numbers, and squared.
 pub spec fn are_tangent(a: Circle, b: Circle) -> Bool {

@@ -1,2 +1,2 @@
-.controls { display: grid; grid-template-columns: minmax(0, 10rem) auto; justify-content: center; gap: 0.5rem; }
-button { min-height: 2.4rem; }
+.controls { display: grid; grid-template-columns: minmax(0, 10rem) auto 2.4rem; justify-content: center; gap: 0.35rem; }
+button { width: 100%; min-height: 2.4rem; padding-inline: 0.5rem; font-size: 0.875rem; white-space: nowrap; }

@@ -1,5 +1,6 @@
 // The buttons below the hand.
 import icons { Icon }
+import widgets/dialog
 import ./play
 
 pub view Controls() {
@@ -9,5 +10,20 @@ pub view Controls() {
       if play.retractable is some(gap) { "Take back {gap.number()}" } else { "Take back" }
     </button>
     <button class="small" on.click={play.hint()}><Icon name={icons.lightbulb}/>"Hint"</button>
+    <button
+      class="small icon"
+      aria-label="Start over"
+      data-tip="Start over"
+      on.click={await start_over()}
+    >
+      <Icon name={icons.rotate_ccw}/>
+    </button>
   </div>
+}
+
+fn start_over() {
+  detail = "Every balloon comes back to your hand, and all three stars are yours to win."
+  if await dialog.confirm("Start this net over?", detail: detail, accept: "Empty the net") {
+    play.start_over()
+  }
 }

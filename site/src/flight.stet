@@ -60,8 +60,11 @@ pub view Farewell() {
     </p>
   }
   <div class="choices">
+    <button on.click={play.deal_again()}>
+      if play.attempt.level == :first_light { "Play again" } else { "New hand" }
+    </button>
     if play.attempt.level.next() is some(next) {
-      <button class="primary" autofocus on.click={play.begin(next)}>
+      <button class="primary" autofocus on.click={play.open(next)}>
         "Next net" <Icon name={icons.arrow_right}/>
       </button>
     }

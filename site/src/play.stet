@@ -1,10 +1,16 @@
 // The game that's on the screen, and everything that the player can do to it.
+import storage
 import ./attempt { Attempt }
 import ./gap { Gap }
 import ./levels { Level }
+import ./logbook { Logbook }
 import ./words { News }
 
-pub var attempt = Attempt(:first_light, 0)
+live saved = storage.slot("logbook", Logbook {})
+pub live logbook = @saved.value
+
+// This doesn't follow the logbook, so another tab can't change the game in this one.
+pub var attempt = @logbook.attempt(@logbook.current)
 pub var news = News.nothing
 
 // The gap under the pointer or the keyboard's focus.
@@ -35,11 +41,27 @@ pub live retractable: Gap? = if @studied is some(gap) and @game.net.filled.has(g
   @game.net.filled.last()
 }
 
-pub fn begin(level: Level, seed: Int = 0) {
-  @attempt = Attempt(level, seed)
+// A level that was left half filled goes on from there.
+pub fn open(level: Level) {
+  latest = @logbook.attempt(level)
+  begin(if latest.game.is_won() { Attempt(level, latest.seed) } else { latest })
+}
+
+pub fn start_over() { begin(Attempt(@attempt.level, @attempt.seed)) }
+
+pub fn deal_again() { begin(@attempt.redealt()) }
+
+fn begin(next: Attempt) {
+  @attempt = next
   @news = :nothing
   @aimed = none
   @studied = none
+  save()
+}
+
+fn save() {
+  latest = @attempt
+  @saved.change(it => it.record(latest))
 }
 
 pub fn pick(number: Int) { @news = :picked(number) }
@@ -59,6 +81,7 @@ pub fn drop_in(gap: Gap) {
   if @attempt.drop(number, gap) is none { return }
   @news = :dropped(number, gap)
   @aimed = none
+  save()
 }
 
 pub fn take_back() {
@@ -68,6 +91,7 @@ pub fn take_back() {
   @news = :took_back(gap.number(), @game.hand.size - size_before - 1)
   @aimed = none
   @studied = gap
+  save()
 }
 
 pub fn hint() {
@@ -75,4 +99,5 @@ pub fn hint() {
   @news = :hinted(advice)
   @aimed = none
   @studied = advice.gap()
+  save()
 }

@@ -1,0 +1,35 @@
+// What's remembered between visits.
+import json { Json }
+import ./attempt { Attempt, SavedAttempt, Star }
+import ./levels { Level }
+
+pub data Logbook { current: Level = :first_light, entries: List<Entry> = [] }
+pub Logbook is Json
+
+// A level's best result, and its latest attempt.
+pub data Entry { level: Level, stars: Int, latest: SavedAttempt }
+pub Entry is Json
+
+pub fn Logbook.stars(self, level: Level) -> Int { @entry(level)?.stars else 0 }
+
+pub fn Logbook.flown(self) -> List<Level> { Level.all.filter(level => @stars(level) > 0) }
+
+pub fn Logbook.attempt(self, level: Level) -> Attempt {
+  if @entry(level) is some(entry) {
+    Attempt.resumed(level, entry.latest)
+  } else {
+    Attempt(level, 0)
+  }
+}
+
+pub fn Logbook.record(edit self, attempt: Attempt) {
+  level = attempt.level
+  stars = max(@stars(level), Star.all.count(star => attempt.has_earned(star)))
+  @entries.retain(entry => entry.level != level)
+  @entries.push(Entry { level, stars, latest: attempt.saved() })
+  @current = level
+}
+
+fn Logbook.entry(self, level: Level) -> Entry? {
+  @entries.first_where(entry => entry.level == level)
+}

@@ -1,0 +1,47 @@
+import test_tabs { open_blank_tab, open_tab }
+import ./helpers { place_between, placed, play_solution, text_of }
+
+test "a reload keeps the net, the hand and any star that was lost" with test_tabs {
+  tab = open_tab("/")
+  place_between(tab, 3, "2, 2 and 3")
+  tab.click("Hint")
+  tab.reload()
+  play_solution(tab, :first_light)
+  expect text_of(tab, "#stars .earned") == "Every balloon placed"
+  tab.click("Next net")
+  place_between(tab, 7, "the net, 3 and 6")
+  tab.reload()
+  expect placed(tab) == "3 6 7 7" and text_of(tab, "#remaining") == "5 to place"
+}
+
+test "saved moves that break the rules are left out" with test_tabs {
+  // The 15 isn't in the hand, there's no 4, and the 3 is given twice.
+  latest = `{"seed":0,"placed":[[15,0,-4],[4,0,2],[3,0,2],[3,0,2]],"has_missed":false,"has_had_help":false}`
+  tab = open_blank_tab()
+  tab.store(
+    :local,
+    "logbook",
+    `{"entries":[{"level":"first_light","stars":0,"latest":` + latest + `}]}`,
+  )
+  tab.visit("/")
+  expect placed(tab) == "2 2 3 3"
+}
+
+test "starting over asks first, and gives back the stars" with test_tabs {
+  tab = open_tab("/")
+  place_between(tab, 6, "2, 2 and 3")
+  place_between(tab, 3, "the net, 2 and 2")
+  tab.click("Start over")
+  tab.click("Cancel")
+  expect placed(tab) == "2 2 3 3"
+  tab.click("Start over")
+  tab.click("Empty the net")
+  play_solution(tab, :first_light)
+  expect text_of(tab, "#stars .earned")
+    == "Every balloon placed | No misfits | No hints or take-backs"
+}
+
+test "a new hand is never the one before" {
+  before = Attempt(Level.all[each(1..Level.all.size)], each(0..5))
+  expect before.redealt().game.hand.sorted() != before.game.hand.sorted()
+}
