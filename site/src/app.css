@@ -7,15 +7,12 @@ main {
   grid-template: "header stage hand" auto "notes stage hand" 1fr / 20rem minmax(0, 1fr) 20rem;
 }
 
-header { grid-area: header; padding: 1.5rem 0 0 1.5rem; }
 .stage { grid-area: stage; position: relative; min-height: 0; }
 
 .tray { grid-area: hand; align-self: center; margin-right: 1.5rem; --slot: 4rem; }
 .notes { grid-area: notes; margin: 1.5rem 0 0 1.5rem; }
 #news { min-height: 3lh; text-align: center; text-wrap: balance; }
 
-h1 { font-size: 2.5rem; line-height: 1.05; color: var(--cream); }
-#level { margin-top: 0.5rem; color: var(--gold); }
 .tray:focus { outline: none; }
 
 /* The net pulls away first, and then the view catches up with it while the ground falls away. */

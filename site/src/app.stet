@@ -4,27 +4,23 @@ import widgets/tooltips
 import ./balloon { Sheen }
 import ./board { Board }
 import ./controls { Controls }
+import ./fleet { DistantNets }
 import ./flight { Farewell }
 import ./hand { Hand }
-import ./levels { Level }
+import ./masthead { Masthead }
 import ./notebook { Notebook }
 import ./play
 import ./pointer { CarriedBalloon }
 import ./scenery { Hills, Sky }
 
-live level = play.attempt.level
 live is_flying = play.game.is_won()
 
 view Page() {
   <main class="dark" on.keydown.escape={play.put_down()}>
     <Sheen/>
     <Sky is_flying={@is_flying}/>
-    <header>
-      <hgroup>
-        <h1>"A Sky Full of Balloons"</h1>
-        <p id="level">"Net {Int(@level) + 1} of {Level.all.size} · {@level.title}"</p>
-      </hgroup>
-    </header>
+    <DistantNets/>
+    <Masthead/>
     <section class="panel tray" tabindex="-1">
       if @is_flying {
         <Farewell/>
@@ -34,7 +30,7 @@ view Page() {
         <Controls/>
       }
     </section>
-    <Stage key={@level}/>
+    <Stage key={play.attempt.level}/>
     <div class="notes"><Notebook/></div>
     <CarriedBalloon/>
     <dialog.ConfirmDialog/>

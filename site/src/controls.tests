@@ -1,20 +1,15 @@
 import test_tabs { BrowserTab, css, open_tab }
 import ./helpers {
-  click_at, fill_first_net, lower_half, lower_left, middle, place, place_between, placed,
-  play_solution, slot, text_of, upper_left,
+  choose_level, click_at, fill_first_net, lower_half, lower_left, middle, place, place_between,
+  placed, play_solution, slot, text_of, upper_left,
 }
-import ./levels { Level }
 
 with test_tabs
 
 // The 77 goes into the gap that opens no home for the 128.
 fn take_wrong_turn() -> BrowserTab {
   tab = open_tab("/")
-  for level in Level.all[..3] {
-    play_solution(tab, level)
-    tab.click("Next net")
-  }
-
+  choose_level(tab, :crossroads)
   expect text_of(tab, "#hand text") == "44 | 53 | 77 | 92 | 101 | 128"
   place_between(tab, 77, "the net, 29 and 32")
   place_between(tab, 44, "the net, 21 and 29")

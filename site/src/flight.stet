@@ -5,6 +5,7 @@ import ./balloon { Balloon }
 import ./circle { Circle }
 import ./lace { lace_of, threads_of }
 import ./layout { disc_of, radius_of }
+import ./masthead
 import ./net { Net }
 import ./play
 
@@ -67,6 +68,8 @@ pub view Farewell() {
       <button class="primary" autofocus on.click={play.open(next)}>
         "Next net" <Icon name={icons.arrow_right}/>
       </button>
+    } else {
+      <button class="primary" autofocus on.click={masthead.show_nets()}>"See your sky"</button>
     }
   </div>
 }

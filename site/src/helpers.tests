@@ -11,6 +11,11 @@ pub const lower_left = (-250.0, 333.0)
 pub const lower_right = (250.0, 333.0)
 pub const middle = (0.0, -133.0)
 
+pub fn choose_level(tab: BrowserTab, level: Level) {
+  tab.click("Your sky")
+  tab.click(css("dialog [aria-label^='{level.title},']"))
+}
+
 pub fn slot(number: Int) -> Text {
   css("#hand [aria-label='Balloon {number}'], #hand [aria-label^='Balloon {number},']")
 }

@@ -20,9 +20,12 @@ pub table Level | title: Str    | numbers: [Int; 4] | size: Int | highest: Int |
   high_noon     | "High Noon"   | [-7, 12, 17, 20]  | 21        | 212          | 2
 }
 
+pub fn Level.net(self) -> Net {
+  Net.of_numbers(@numbers) else panic("a level's four circles must all touch")
+}
+
 pub fn Level.game(self, seed: Int) -> Game {
-  net = Net.of_numbers(@numbers) else panic("a level's four circles must all touch")
-  Game(deal(net, Recipe { size: @size, highest: @highest, forks: @forks }, seed))
+  Game(deal(@net(), Recipe { size: @size, highest: @highest, forks: @forks }, seed))
 }
 
 pub fn Level.next(self) -> Level? { Level.all.get(Int(self) + 1) }
