@@ -17,7 +17,7 @@
 body { background: #1d1838; color: var(--cream); }
 h1, h2 { font-family: var(--font-heading); font-weight: 500; }
 dialog { border-radius: 1.25rem; background: linear-gradient(#1d2052, #3b2c63); color: var(--cream); }
-dialog h2 { font-size: 1.6rem; }
+dialog h2 { font-size: 1.6rem; outline: none; }
 
 button:not(.primary, .plain, .ghost) { border-color: rgb(255 255 255 / 0.2); background: #352c63; }
 button:not(.primary, .plain, .ghost):enabled:hover { background: #483d80; }

@@ -7,6 +7,7 @@ import ./controls { Controls }
 import ./fleet { DistantNets }
 import ./flight { Farewell }
 import ./hand { Hand }
+import ./help { run_shortcut }
 import ./masthead { Masthead }
 import ./notebook { Notebook }
 import ./play
@@ -16,7 +17,7 @@ import ./scenery { Hills, Sky }
 live is_flying = play.game.is_won()
 
 view Page() {
-  <main class="dark" on.keydown.escape={play.put_down()}>
+  <main class="dark" on.keydown={run_shortcut(event)}>
     <Sheen/>
     <Sky is_flying={@is_flying}/>
     <DistantNets/>

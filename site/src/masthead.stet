@@ -1,6 +1,7 @@
 // The title, and the buttons that aren't part of a game.
 import icons { Icon }
 import ./fleet { NetChooser }
+import ./help { Help }
 import ./levels { Level }
 import ./play
 
@@ -9,6 +10,7 @@ var is_choosing = false
 pub fn show_nets() { @is_choosing = true }
 
 pub view Masthead() {
+  var is_reading = false
   live level = play.attempt.level
 
   <header>
@@ -20,7 +22,11 @@ pub view Masthead() {
       <button aria-label="Your sky" on.click={show_nets()}>
         <Icon name={icons.cloud_sun}/><span class="caption">"Your sky"</span>
       </button>
+      <button class="icon" aria-label="How to play" data-tip="How to play" on.click={@is_reading = true}>
+        <Icon name={icons.circle_question_mark}/>
+      </button>
     </div>
   </header>
+  if @is_reading { <Help on.close={@is_reading = false}/> }
   if @is_choosing { <NetChooser on.close={@is_choosing = false}/> }
 }

@@ -85,6 +85,7 @@ pub fn drop_in(gap: Gap) {
 }
 
 pub fn take_back() {
+  if @game.is_won() { return }
   gap = @retractable else return
   size_before = @game.hand.size
   @attempt.take_back(gap)

@@ -1,0 +1,48 @@
+// The instructions, and the keyboard shortcuts that they list.
+import widgets/dialog
+import widgets/shortcuts { Command }
+import ./play
+
+type Shortcut = take_back | hint | put_down
+
+const commands: List<Command<Shortcut>> = [
+  Command { id: :take_back, label: "Take a balloon back", keys: "mod+z" },
+  Command { id: :hint, label: "Get a hint", keys: "h" },
+  Command { id: :put_down, label: "Put the balloon down", keys: "escape" },
+]
+
+var listener = shortcuts.Listener()
+
+pub fn run_shortcut(event: KeyEvent) {
+  shortcut = @listener.press(event, commands) else return
+  match shortcut {
+    :take_back => play.take_back()
+    :hint => play.hint()
+    :put_down => play.put_down()
+  }
+}
+
+pub view Help(on.close) {
+  <dialog.Dialog aria-label="Instructions" on.close={on.close()}>
+    <div class="stack">
+      <h2 tabindex="-1" autofocus>"How to play"</h2>
+      <p>
+        <strong>"Place your whole hand. "</strong>
+        "Drag a balloon into a gap, or choose the balloon and then the gap. It stays only if it "
+        "touches all three sides. Scroll or pinch to see the small gaps."
+      </p>
+      <p>
+        <strong>"Think ahead. "</strong>
+        "Each fit opens three new gaps. When a number fits in two places, a smaller balloon may "
+        "need you to pick the right one. Every hand can be finished."
+      </p>
+      <p>
+        <strong>"Change your mind. "</strong>
+        "Take back returns your latest balloon, or one that you've clicked. A misfit costs one "
+        "of a net's three stars, and hints or take-backs cost another."
+      </p>
+      <shortcuts.Sheet commands={commands}/>
+      <button class="primary" on.click={on.close()}>"Back to the net"</button>
+    </div>
+  </dialog.Dialog>
+}
