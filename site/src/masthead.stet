@@ -4,6 +4,7 @@ import ./fleet { NetChooser }
 import ./help { Help }
 import ./levels { Level }
 import ./play
+import ./sound
 
 var is_choosing = false
 
@@ -12,6 +13,7 @@ pub fn show_nets() { @is_choosing = true }
 pub view Masthead() {
   var is_reading = false
   live level = play.attempt.level
+  live sound_label = if sound.is_on { "Turn sound off" } else { "Turn sound on" }
 
   <header>
     <hgroup>
@@ -24,6 +26,9 @@ pub view Masthead() {
       </button>
       <button class="icon" aria-label="How to play" data-tip="How to play" on.click={@is_reading = true}>
         <Icon name={icons.circle_question_mark}/>
+      </button>
+      <button class="icon" aria-label={@sound_label} data-tip={@sound_label} on.click={sound.toggle()}>
+        <Icon name={if sound.is_on { icons.volume_2 } else { icons.volume_x }}/>
       </button>
     </div>
   </header>

@@ -4,6 +4,7 @@ import ./attempt { Attempt }
 import ./gap { Gap }
 import ./levels { Level }
 import ./logbook { Logbook }
+import ./sound
 import ./words { News }
 
 live saved = storage.slot("logbook", Logbook {})
@@ -78,10 +79,12 @@ pub fn study(gap: Gap?) { @studied = gap }
 pub fn drop_in(gap: Gap) {
   @studied = gap
   number = @held else return
-  if @attempt.drop(number, gap) is none { return }
+  verdict = @attempt.drop(number, gap) else return
   @news = :dropped(number, gap)
   @aimed = none
   save()
+  sound.play_verdict(verdict, @game.net, number)
+  if @game.is_won() { sound.play_flight(@game.net) }
 }
 
 pub fn take_back() {
