@@ -9,15 +9,33 @@ main {
 
 .stage { grid-area: stage; position: relative; min-height: 0; }
 
-.tray { grid-area: hand; align-self: center; margin-right: 1.5rem; --slot: 4rem; }
+.tray { grid-area: hand; align-self: center; max-height: calc(100% - 0.8rem); margin-right: 1.5rem; overflow: hidden auto; --slot: 4rem; }
+.tray.crowded { --slot: 3.2rem; }
 .notes { grid-area: notes; margin: 1.5rem 0 0 1.5rem; }
 #news { min-height: 3lh; text-align: center; text-wrap: balance; }
 
 .tray:focus { outline: none; }
 
 /* The net pulls away first, and then the view catches up with it while the ground falls away. */
-.craft { height: 100%; }
+.craft { height: 100%; container-type: size; }
 .flying :global(.zoomable-frame) { animation: rise 6s 1.6s ease-in-out forwards, sway 9s 7.6s ease-in-out infinite; }
 
 @keyframes rise { 50% { translate: 0 -15%; scale: 0.74; } to { translate: 0 -2%; scale: 0.9; } }
 @keyframes sway { 50% { transform: translateY(-2%); } }
+
+/* A smaller window has one column of panels, which goes below the net if the window is upright. */
+@media (max-width: 1180px), (max-height: 560px) {
+  main { grid-template: "stage header" auto "stage notes" auto "stage hand" minmax(0, 1fr) / minmax(0, 1fr) 23rem; }
+  .notes { margin: 0 0.5rem; }
+  .tray { align-self: start; margin: 0.4rem 0.5rem; padding: 0.6rem; gap: 0.3rem; --slot: 3.4rem; }
+  #news { font-size: 0.875rem; line-height: 1.3; min-height: 2lh; }
+}
+
+@media (max-width: 1180px) and (orientation: portrait) {
+  main { grid-template: "header" auto "stage" minmax(16rem, 1fr) "notes" auto "hand" auto / minmax(0, 1fr); min-height: 38rem; }
+  .tray { max-height: none; }
+}
+
+@media (max-width: 600px), (max-height: 560px) {
+  .tray.crowded { --slot: 2.7rem; }
+}

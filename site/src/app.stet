@@ -22,7 +22,7 @@ view Page() {
     <Sky is_flying={@is_flying}/>
     <DistantNets/>
     <Masthead/>
-    <section class="panel tray" tabindex="-1">
+    <section class="panel tray" class.crowded={play.attempt.level.size > 12} tabindex="-1">
       if @is_flying {
         <Farewell/>
       } else {

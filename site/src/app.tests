@@ -1,6 +1,7 @@
 import test_tabs { css, open_tab, wait }
 import ./helpers {
-  click_at, fill_first_net, lower_half, middle, place, placed, slot, text_of, upper_left,
+  choose_level, click_at, fill_first_net, lower_half, middle, place, placed, slot, text_of,
+  upper_left,
 }
 
 with test_tabs
@@ -71,4 +72,17 @@ test "a filled net rises with its lace, and leads to the next" {
   expect text_of(tab, "#level") == "Net 2 of 12 · Dewfall"
   expect placed(tab) == "3 6 7"
   expect tab.count(css("#lace, .flying")) == 0
+}
+
+test "the largest hand fits the window, beside or below a centered net" {
+  (width, height) = each((360, 640), (844, 390), (820, 1180), (1024, 700), (1366, 650))
+  tab = open_tab("/")
+  tab.resize(width, height)
+  choose_level(tab, :high_noon)
+  (net, stage) = (tab.bounding_box(css("#net .air")), tab.bounding_box(css(".stage")))
+  last_button = tab.bounding_box("Start over")
+  expect not tab.overflows_horizontally(css("html"))
+  expect last_button.y + last_button.height <= F64(height)
+  expect net.width >= 200
+  expect (2 * net.x + net.width - 2 * stage.x - stage.width).abs() <= 2
 }

@@ -1,4 +1,12 @@
-#net { user-select: none; -webkit-user-select: none; -webkit-tap-highlight-color: transparent; cursor: default; }
+#net {
+  display: block;
+  width: 100cqw;
+  height: 100cqh;
+  cursor: default;
+  user-select: none;
+  -webkit-user-select: none;
+  -webkit-tap-highlight-color: transparent;
+}
 #net.aiming { cursor: pointer; }
 
 .lit { fill: var(--cream); fill-opacity: 0.3; }

@@ -6,6 +6,9 @@ with test_tabs
 test "every net can be flown, and joins the sky" {
   set_time_limit(180s)
   tab = open_tab("/")
+
+  // Without sound, this can run in the simulated browser, which is much quicker.
+  tab.click("Turn sound off")
   for flown, level in Level.all {
     expect tab.count(css("#distant svg")) == flown
     play_solution(tab, level)

@@ -52,3 +52,7 @@ h2 { font-size: 1.35rem; }
 }
 
 @keyframes bob { from { translate: 0 2px; } to { translate: 0 -2px; } }
+
+@media (max-width: 600px), (max-height: 560px) {
+  header { display: none; }
+}

@@ -79,4 +79,4 @@ view Slot(number: Int) {
 }
 
 // True sizes would be too small to read, so the hand only keeps them in order.
-fn slot_percent(number: Int) -> F64 { 46.0 + 76.0 * (F64(-play.rim.number) / F64(number)).sqrt() }
+fn slot_percent(number: Int) -> F64 { 58.0 + 58.0 * (F64(-play.rim.number) / F64(number)).sqrt() }

@@ -2,3 +2,11 @@ header { grid-area: header; display: grid; gap: 0.9rem; padding: 1.5rem 0 0 1.5r
 h1 { font-size: 2.5rem; line-height: 1.05; color: var(--cream); }
 #level { margin-top: 0.5rem; color: var(--gold); }
 .buttons { display: flex; gap: 0.35rem; }
+
+@media (max-width: 1180px), (max-height: 560px) {
+  header { display: flex; align-items: center; justify-content: space-between; gap: 0.3rem; padding: 0.5rem 0.6rem; }
+  hgroup { gap: 0; }
+  h1 { font-size: 1.3rem; }
+  #level { margin: 0; font-size: 0.85rem; }
+  .caption { display: none; }
+}
