@@ -18,7 +18,10 @@ pub fn advise(game: Game) -> Advice? {
   // The latest mistake costs the fewest balloons. If no single one is to blame, then going back
   // toward the dealer's own solution always helps.
   filled = game.net.filled
-  if filled.last_where(gap => can_finish_without(game, gap)) is some(gap) { return :take_back(gap) }
+  if filled.last_where(gap => can_finish_without(copy game, gap)) is some(gap) {
+    return :take_back(gap)
+  }
+
   :take_back(try filled.first_where(gap => not game.solution.filled.has(gap)))
 }
 

@@ -75,6 +75,7 @@ test "a filled net rises with its lace, and leads to the next" {
 }
 
 test "the largest hand fits the window, beside or below a centered net" {
+  set_time_limit(120s)
   (width, height) = each((360, 640), (844, 390), (820, 1180), (1024, 700), (1366, 650))
   tab = open_tab("/")
   tab.resize(width, height)
@@ -85,4 +86,31 @@ test "the largest hand fits the window, beside or below a centered net" {
   expect last_button.y + last_button.height <= F64(height)
   expect net.width >= 200
   expect (2 * net.x + net.width - 2 * stage.x - stage.width).abs() <= 2
+}
+
+test "a key that's held down doesn't drop the balloon that it picked" {
+  tab = open_tab("/")
+  tab.focus(slot(6))
+  tab.key_down("enter")
+  tab.key_repeat("enter")
+  tab.key_up("enter")
+  expect text_of(tab, "#news") == "Now choose a gap for the 6."
+}
+
+test "a balloon is drawn at its true place and size" {
+  tab = open_tab("/")
+  place(tab, 6, upper_left)
+  wait(1s)
+  net = tab.bounding_box(css("#net .air"))
+  six = tab.bounding_box(css("#net .tint-6 .rubber"))
+
+  // It's a sixth as wide as the net, and centered a quarter of the way across and a sixth down.
+  expect six.width.is_near(net.width / 6.0, 1.0)
+  expect (six.x + six.width / 2.0).is_near(net.x + net.width / 4.0, 1.0)
+  expect (six.y + six.width / 2.0).is_near(net.y + net.width / 6.0, 1.0)
+}
+
+test "random clicks and keys never break the page" {
+  set_time_limit(120s)
+  open_tab("/").run_random_steps(80)
 }

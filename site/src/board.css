@@ -20,12 +20,13 @@
 
 .beacon {
   fill: none;
-  stroke: #fff;
-  stroke-width: 5;
+  stroke: #fff06b;
+  stroke-width: 7;
+  filter: drop-shadow(0 0 3px #000);
   pointer-events: none;
   transform-box: fill-box;
   transform-origin: center;
-  animation: home-in 1.4s ease-out infinite;
+  animation: pulse 0.7s ease-in-out infinite alternate;
 }
 
 .misfit { pointer-events: none; animation: vanish 0.5s 1.5s forwards; }
@@ -36,7 +37,7 @@
 .refusing { fill: none; stroke: #fff; stroke-width: 3; stroke-dasharray: 7 6; stroke-linejoin: round; }
 
 @keyframes inflate { from { scale: 0.6; } }
-@keyframes home-in { from { scale: 2.6; opacity: 0; } }
+@keyframes pulse { to { scale: 1.4; } }
 @keyframes vanish { to { opacity: 0; } }
 @keyframes squeeze { 30% { scale: 1.06 0.94; } 70% { scale: 0.94 1.06; } }
 @keyframes rattle { 25% { translate: -6px 2px; } 75% { translate: 6px -2px; } }

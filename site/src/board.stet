@@ -11,6 +11,17 @@ import ./rigging { Mesh, Rigging, Tag }
 import ./words { whereabouts }
 
 pub view Board() {
+  <div
+    role="presentation"
+    on.pointermove={pointer.hover(event)}
+    on.pointerleave={pointer.leave()}
+    on.click={pointer.click(event)}
+  >
+    <Drawing/>
+  </div>
+}
+
+view Drawing() {
   live lit: Gap? = if play.shown is some(gap) and play.game.net.is_open(gap) { gap } else { none }
 
   <svg
@@ -20,9 +31,6 @@ pub view Board() {
     aria-label="The net"
     class.choosing={play.held is not none}
     class.aiming={play.aimed is not none}
-    on.pointermove={pointer.hover(event)}
-    on.pointerleave={pointer.leave()}
-    on.click={pointer.click(event)}
   >
     <Mesh/>
     if @lit is some(gap) { <path class="lit" d={outline_of(play.rim, gap)}/> }
@@ -79,13 +87,15 @@ view Ring(circle: Circle, is_far: Bool = false) {
 view GapButton(gap: Gap) {
   live room = disc_of(play.rim, gap.balloon())
 
-  fn choose_by_key() {
+  fn choose_by_key(event: KeyEvent) {
+    if event.repeat { return }
     if play.held is not none { Window.focus_match("#hand button:enabled", 0) }
     play.drop_in(gap)
   }
 
   <circle
     class="gap"
+    class.hinted={play.hinted == gap}
     cx={@room.center.x}
     cy={@room.center.y}
     r={min(@room.radius * 0.3, 8.0)}
@@ -98,8 +108,8 @@ view GapButton(gap: Gap) {
       event.stop_propagation()
       play.drop_in(gap)
     }
-    on.keydown.enter.prevent={choose_by_key()}
-    on.keydown.space.prevent={choose_by_key()}
+    on.keydown.enter.prevent={choose_by_key(event)}
+    on.keydown.space.prevent={choose_by_key(event)}
   />
 }
 

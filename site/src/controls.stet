@@ -9,7 +9,10 @@ pub view Controls() {
       <Icon name={icons.undo_2}/>
       if play.retractable is some(gap) { "Take back {gap.number()}" } else { "Take back" }
     </button>
-    <button class="small" on.click={play.hint()}><Icon name={icons.lightbulb}/>"Hint"</button>
+    // This takes the place of Next net, and a double click on that shouldn't cost a star.
+    <button class="small" on.click={if event.click_count < 2 { play.hint() }}>
+      <Icon name={icons.lightbulb}/>"Hint"
+    </button>
     <button
       class="small icon"
       aria-label="Start over"

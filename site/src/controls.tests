@@ -83,3 +83,22 @@ test "a misfit costs one star, and a hint or a take-back another" {
   play_solution(tab, :first_light)
   expect text_of(tab, "#stars .earned") == "Every balloon placed | {kept}"
 }
+
+test "reaching for the balloon that a hint names keeps the hint" {
+  tab = open_tab("/")
+  tab.click("Hint")
+  tab.click(slot(3))
+  expect tab.count(css(".beacon")) == 1
+  tab.pointer_down()
+  tab.point_at(css("#net"), middle.0, middle.1)
+  expect tab.count(css(".beacon")) == 1
+}
+
+test "the keyboard goes to the hinted one of two gaps that take the same number" {
+  tab = take_wrong_turn()
+  tab.click("Hint")
+  tab.click("Take back 77")
+  tab.click("Hint")
+  tab.press_in(slot(77), "enter")
+  expect tab.is_focused(css("[aria-label^='Gap between the net, 21 and 44']"))
+}

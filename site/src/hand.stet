@@ -51,9 +51,11 @@ view Slot(number: Int) {
   fn toggle(event: PointerEvent) {
     is_from_keyboard = event.click_count == 0
     if @has_dragged and not is_from_keyboard { return }
-    if play.held == number { return play.put_down() }
+    if play.held == number and play.hinted is none { return play.put_down() }
     play.pick(number)
-    if is_from_keyboard { Window.focus_match("#net .gap", 0) }
+    if is_from_keyboard {
+      Window.focus_match(if play.hinted is none { ".gap" } else { ".gap.hinted" }, 0)
+    }
   }
 
   <button

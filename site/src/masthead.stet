@@ -24,10 +24,20 @@ pub view Masthead() {
       <button aria-label="Your sky" on.click={show_nets()}>
         <Icon name={icons.cloud_sun}/><span class="caption">"Your sky"</span>
       </button>
-      <button class="icon" aria-label="How to play" data-tip="How to play" on.click={@is_reading = true}>
+      <button
+        class="icon"
+        aria-label="How to play"
+        data-tip="How to play"
+        on.click={@is_reading = true}
+      >
         <Icon name={icons.circle_question_mark}/>
       </button>
-      <button class="icon" aria-label={@sound_label} data-tip={@sound_label} on.click={sound.toggle()}>
+      <button
+        class="icon"
+        aria-label={@sound_label}
+        data-tip={@sound_label}
+        on.click={sound.toggle()}
+      >
         <Icon name={if sound.is_on { icons.volume_2 } else { icons.volume_x }}/>
       </button>
     </div>

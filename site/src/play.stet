@@ -65,7 +65,10 @@ fn save() {
   @saved.change(it => it.record(latest))
 }
 
-pub fn pick(number: Int) { @news = :picked(number) }
+// Picking the balloon that a hint has named leaves the hint showing.
+pub fn pick(number: Int) {
+  if @held != number { @news = :picked(number) }
+}
 
 pub fn put_down() {
   if @held is not none { @news = :nothing }

@@ -62,3 +62,23 @@ test "a finger can drag a balloon, and a second finger takes over from the first
   tab.finger_up(finger: 2)
   expect placed(tab) == "2 2 3 3"
 }
+
+test "panning the net doesn't drop the balloon that's held" {
+  tab = open_tab("/")
+  tab.click("Zoom in")
+  wait(1s)
+  tab.click(slot(3))
+  tab.point_at(css("#net"), 0.0, each(200.0, lower_half.1))
+  tab.pointer_down()
+  tab.point_at(css("#net"), 0.0, 120.0)
+  tab.pointer_up()
+  expect text_of(tab, "#news") == "Now choose a gap for the 3."
+}
+
+test "a finger can tap a balloon, and then a gap" {
+  tab = open_touch_screen()
+  tab.tap(slot(3))
+  tab.finger_down(css("#net"), 150.0, 380.0)
+  tab.finger_up()
+  expect placed(tab) == "2 2 3 3"
+}
