@@ -19,7 +19,7 @@ h1, h2 { font-family: var(--font-heading); font-weight: 500; }
 dialog { border-radius: 1.25rem; background: linear-gradient(#1d2052, #3b2c63); color: var(--cream); }
 dialog h2 { font-size: 1.6rem; outline: none; }
 
-button:not(.primary, .plain, .ghost) { border-color: rgb(255 255 255 / 0.2); background: #352c63; }
+button:not(.primary, .plain, .ghost) { border: 1px solid rgb(255 255 255 / 0.22); background: #352c63; }
 button:not(.primary, .plain, .ghost):enabled:hover { background: #483d80; }
 
 /* A balloon's color is its number's remainder by 12. Any one net has only four remainders:

@@ -34,7 +34,7 @@ pub view LooseBalloon(number: Int) {
 }
 
 view Skin(number: Int, largest_font: F64) {
-  fitting_font = if number < 100 { 58.0 } else { 45.0 }
+  fitting_font = if number < 100 { 58.0 } else if number < 1000 { 45.0 } else { 35.0 }
 
   <g class="skin tint-{tint_of(number)}">
     <circle class="rubber" r={drawn_radius}/>

@@ -8,6 +8,6 @@ h2, p { text-align: center; text-wrap: pretty; }
 #stars .earned { color: var(--gold); text-decoration: none; }
 .earned :global(svg) { fill: currentColor; }
 
-.choices { display: flex; flex-wrap: wrap; justify-content: center; gap: 0.5rem; }
+.choices { display: flex; flex-wrap: wrap; justify-content: center; gap: 0.5rem; padding-top: 0.4rem; }
 
 @keyframes appear { from { opacity: 0; } }
