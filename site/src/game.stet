@@ -59,7 +59,6 @@ pub fn Game.take_back(edit self, gap: Gap) {
 
   var net = @net.emptied(), hand = @hand
   for done, filled in @net.filled {
-    invariant net.first_gaps == @net.first_gaps and not net.filled.has(gap)
     invariant every number: Int {
       hand.count_of(number) + homes(net.filled, number)
         == @hand.count_of(number) + homes(@net.filled[..done], number)

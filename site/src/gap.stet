@@ -45,6 +45,8 @@ pub fn Gap.balloon(self) -> Circle {
   claim are_tangent(@a, result) and are_tangent(@b, result) and are_tangent(@c, result)
 
   balloon = @far.across(@a, @b, @c)
+
+  // `across` promises contact in its linear form, and these turn that into distances.
   proof contact_is_tangency(@a, balloon)
   proof contact_is_tangency(@b, balloon)
   proof contact_is_tangency(@c, balloon)
