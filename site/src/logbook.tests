@@ -1,5 +1,5 @@
 import test_tabs { open_blank_tab, open_tab }
-import ./helpers { place_between, placed, play_solution, text_of }
+import ./helpers { choose_level, place_between, placed, play_solution, text_of }
 
 test "a reload keeps the net, the hand and any star that was lost" with test_tabs {
   tab = open_tab("/")
@@ -44,4 +44,16 @@ test "starting over asks first, and gives back the stars" with test_tabs {
 test "a new hand is never the one before" {
   before = Attempt(Level.all[each(1..Level.all.size)], each(0..5))
   expect before.redealt().game.hand.sorted() != before.game.hand.sorted()
+}
+
+test "New hand deals different balloons, which outlast a reload" with test_tabs {
+  tab = open_tab("/")
+  choose_level(tab, :dewfall)
+  first_hand = text_of(tab, "#hand")
+  play_solution(tab, :dewfall)
+  tab.click("New hand")
+  second_hand = text_of(tab, "#hand")
+  expect second_hand != first_hand and placed(tab) == "3 6 7"
+  tab.reload()
+  expect text_of(tab, "#hand") == second_hand
 }

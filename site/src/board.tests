@@ -1,0 +1,26 @@
+import test_tabs { css, open_tab, wait }
+import ./helpers { choose_level, click_at, lower_half, middle, place }
+
+with test_tabs
+
+test "a misfit is shown at its own size, and not the gap's" {
+  tab = open_tab("/")
+  place(tab, 6, middle)
+  wait(3s)
+  net = tab.bounding_box(css("#net .air"))
+  expect tab.bounding_box(css(".misfit .rubber")).width.is_near(net.width / 6.0, 1.0)
+}
+
+test "the lit gap below the two 2s covers the lower half of the net" {
+  tab = open_tab("/")
+  click_at(tab, lower_half)
+  (net, lit) = (tab.bounding_box(css("#net .air")), tab.bounding_box(css(".lit")))
+  expect lit.y.is_near(net.y + net.height / 2.0, 1.0) and lit.height.is_near(net.height / 2.0, 1.0)
+}
+
+test "the middle gap's dashed ring is the net itself" {
+  tab = open_tab("/")
+  choose_level(tab, :dewfall)
+  tab.focus(css("[aria-label^='Gap between 3, 6 and 7']"))
+  expect tab.attribute(css(".ring.far circle:last-child"), "r") == "505.5"
+}
