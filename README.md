@@ -35,7 +35,7 @@ numbers too, so rounding never decides a fit.
 | Fits are exact | A number fits just when it's the larger solution of the relation for the gap's sides. That balloon touches all three sides exactly, and is smaller than each (gap.stet). | No balloon overlaps another or leaves the net. It's drawn in the right place, and the pointer finds the right gap. |
 | A rejection is described correctly | The verdict is "too big" just when the number is below that of the balloon that fits, and "too small" just when it's above (gap.stet). A rejection changes neither the hand nor the net (game.stet). | The sentence that the page shows for each verdict. |
 | Every hand can be placed | Whatever the dealer chooses, dropping its balloons in the order that it chose them empties the hand (`played_through` in game.stet). | The page offers the gaps that this needs. Each level deals a hand of its stated size, with a choice that matters from the fourth on. |
-| No balloon is lost or made up | After any drops and take-backs, the hand and the net hold just the numbers that were dealt. Each balloon went into a gap that was open (game.stet, net.stet). | Which balloons come back with one that's taken back. |
+| No balloon is lost or made up | After any drops and take-backs, the hand and the net hold just the numbers that were dealt. Each balloon went into a gap that was open (game.stet, net.stet). | A balloon opens no gaps but its own three (`Gap.opens`, which the claims share with the code). Which balloons come back with one that's taken back. |
 
 The proofs are about calls that return, so they don't rule out an overflow, which the levels' small
 numbers are far from. Hints, dead ends, stars, saving, the lace, dragging and the layout are only
