@@ -10,6 +10,8 @@ pub type Game { pub readonly net: Net, pub readonly hand: List<Int>, pub readonl
   claim every number: Int {
     @hand.count_of(number) + homes(@net.filled, number) == homes(@solution.filled, number)
   }
+  // No move changes what was dealt.
+  claim every method { @solution == old @solution }
 
 // How many of the gaps this number fits.
 spec fn homes(gaps: [Gap], number: Int) -> Int {
@@ -40,7 +42,6 @@ pub fn Game.drop(edit self, number: Int, gap: Gap) -> Verdict? {
   spec is_allowed = old @hand.has(number) and old @net.is_open(gap)
   claim result == if is_allowed { some(gap.judge(number)) } else { none }
   claim if result == :fits { @net.filled == old @net.filled + [gap] } else { self == old self }
-  claim @solution == old @solution
 
   position = try @hand.find(number)
   if not @net.is_open(gap) { return none }
@@ -57,6 +58,14 @@ pub fn Game.drop(edit self, number: Int, gap: Gap) -> Verdict? {
 pub fn Game.take_back(edit self, gap: Gap) {
   claim not @net.filled.has(gap)
 
+  // Nothing new goes in. Any other balloon stays if its gap is a first one, or if the balloon that
+  // opened its gap stays. By Net's own claim, the rest can't.
+  spec before = old @net.filled
+  claim every other in @net.filled { before.has(other) }
+  claim every i, other in before {
+    if other != gap and is_supported(@net, before[..i], other) { @net.filled.has(other) }
+  }
+
   var net = @net.emptied(), hand = @hand
   for done, filled in @net.filled {
     invariant every number: Int {
@@ -69,6 +78,12 @@ pub fn Game.take_back(edit self, gap: Gap) {
 
   @net = net
   @hand = hand
+}
+
+// The gap was there at dawn, or was opened by one of the `earlier` balloons that's still in the
+// net.
+spec fn is_supported(net: Net, earlier: [Gap], gap: Gap) -> Bool {
+  net.first_gaps.has(gap) or earlier.any(parent => net.filled.has(parent) and parent.opens(gap))
 }
 
 // Every hand can be placed completely. This shows it by playing one, with the player's own move.
