@@ -55,11 +55,19 @@ pub spec fn all_in_contact(a: Circle, b: Circle, c: Circle, d: Circle) -> Bool {
     and are_in_contact(c, d)
 }
 
+// `near` is the mirror image of `far` on the other side of `a`, `b` and `c`.
+pub spec fn is_across(near: Circle, far: Circle, a: Circle, b: Circle, c: Circle) -> Bool {
+  near.number + far.number == 2 * (a.number + b.number + c.number)
+    and near.x + far.x == 2 * (a.x + b.x + c.x)
+    and near.y + far.y == 2 * (a.y + b.y + c.y)
+    and near.inverse + far.inverse == 2 * (a.inverse + b.inverse + c.inverse)
+}
+
 // Just two circles touch all of `a`, `b` and `c`. Given one of them, this returns the other.
 pub fn Circle.across(self, a: Circle, b: Circle, c: Circle) -> Circle {
   proved require all_in_contact(a, b, c, self)
   claim all_in_contact(a, b, c, result)
-  claim result.number == 2 * (a.number + b.number + c.number) - @number
+  claim is_across(result, self, a, b, c)
 
   Circle {
     number: 2 * (a.number + b.number + c.number) - @number,

@@ -1,5 +1,5 @@
 // One game: a hand of balloons, and the net that they go into.
-import ./gap { Gap, Verdict }
+import ./gap { Gap, Verdict, is_opening }
 import ./net { Net }
 
 // A hand is made by filling a net and taking its balloons out again, so `solution` is one way to
@@ -83,7 +83,8 @@ pub fn Game.take_back(edit self, gap: Gap) {
 // The gap was there at dawn, or was opened by one of the `earlier` balloons that's still in the
 // net.
 spec fn is_supported(net: Net, earlier: [Gap], gap: Gap) -> Bool {
-  net.first_gaps.has(gap) or earlier.any(parent => net.filled.has(parent) and parent.opens(gap))
+  net.first_gaps.has(gap)
+    or earlier.any(parent => net.filled.has(parent) and is_opening(parent, gap))
 }
 
 // Every hand can be placed completely. This shows it by playing one, with the player's own move.

@@ -1,5 +1,5 @@
 // The gaps between balloons, and the rule that says which balloon fits one.
-import ./circle { Circle, all_in_contact, are_tangent, contact_is_tangency }
+import ./circle { Circle, all_in_contact, are_tangent, contact_is_tangency, is_across }
 
 // Descartes's relation, which the numbers of any four touching circles satisfy.
 pub spec fn descartes(a: Int, b: Int, c: Int, d: Int) -> Bool {
@@ -55,7 +55,11 @@ pub fn Gap.balloon(self) -> Circle {
 
 // The three smaller gaps that are left around the balloon that fits.
 pub fn Gap.openings(self) -> List<Gap> {
-  claim every opening in result { @opens(opening) }
+  claim every gap: Gap { result.has(gap) == is_opening(self, gap) }
+  claim result.size == 3 and result.all_distinct(gap => gap)
+
+  // Each has the new balloon as a side, and only takes a smaller one.
+  claim every opening in result { opening.c == @balloon() and opening.number() > @number() }
 
   balloon = @balloon()
   [
@@ -65,11 +69,20 @@ pub fn Gap.openings(self) -> List<Gap> {
   ]
 }
 
-// Whether `gap` is one of the openings. Its `c` touches all three of this gap's sides and isn't
-// `far`, so it can only be the balloon that fits.
-pub fn Gap.opens(self, gap: Gap) -> Bool {
+// `gap` lies between two of the parent's sides and the balloon that fits the parent.
+pub spec fn is_opening(parent: Gap, gap: Gap) -> Bool {
+  (a, b, c) = (parent.a, parent.b, parent.c)
   around = (gap.a, gap.b, gap.far)
-  gap.c != @far and (around == (@a, @b, @c) or around == (@a, @c, @b) or around == (@b, @c, @a))
+  (around == (a, b, c) or around == (a, c, b) or around == (b, c, a))
+    and is_across(gap.c, parent.far, a, b, c)
+}
+
+pub fn Gap.opens(self, gap: Gap) -> Bool {
+  claim result == is_opening(self, gap)
+
+  around = (gap.a, gap.b, gap.far)
+  (around == (@a, @b, @c) or around == (@a, @c, @b) or around == (@b, @c, @a))
+    and gap.c == @balloon()
 }
 
 pub type Verdict = fits | too_big | too_small

@@ -1,6 +1,6 @@
 // A net, with the three balloons that it starts with and those that have been added since.
 import ./circle { Circle }
-import ./gap { Gap }
+import ./gap { Gap, is_opening }
 
 pub type Net {
   pub readonly rim: Circle,
@@ -12,7 +12,7 @@ pub type Net {
   claim every i in 0..@filled.size { is_open_after(@first_gaps, @filled[..i], @filled[i]) }
 
 pub spec fn is_open_after(first_gaps: [Gap], filled: [Gap], gap: Gap) -> Bool {
-  not filled.has(gap) and (first_gaps.has(gap) or filled.any(parent => parent.opens(gap)))
+  not filled.has(gap) and (first_gaps.has(gap) or filled.any(parent => is_opening(parent, gap)))
 }
 
 pub fn Net.is_open(self, gap: Gap) -> Bool {
@@ -22,7 +22,19 @@ pub fn Net.is_open(self, gap: Gap) -> Bool {
 }
 
 pub fn Net.open_gaps(self) -> List<Gap> {
-  (@first_gaps + @filled.flat_map(gap => gap.openings())).filter(gap => not @filled.has(gap))
+  claim every gap: Gap { result.has(gap) == is_open_after(@first_gaps, @filled, gap) }
+
+  var gaps = copy @first_gaps
+  for done, filled in @filled {
+    invariant every gap: Gap {
+      gaps.has(gap)
+        == (@first_gaps.has(gap) or @filled[..done].any(parent => is_opening(parent, gap)))
+    }
+
+    gaps.append(filled.openings())
+  }
+
+  gaps.filter(gap => not @filled.has(gap))
 }
 
 pub fn Net.balloons(self) -> List<Circle> { @first_balloons + @filled.map(gap => gap.balloon()) }
