@@ -1,11 +1,11 @@
 // One game: a hand of balloons, and the net that they go into.
 import ./gap { Gap, Verdict, is_opening }
-import ./net { Net }
+import ./net { Net, began_alike }
 
 // A hand is made by filling a net and taking its balloons out again, so `solution` is one way to
 // place it.
 pub type Game { pub readonly net: Net, pub readonly hand: List<Int>, pub readonly solution: Net }
-  claim @net.first_gaps == @solution.first_gaps
+  claim began_alike(@net, @solution)
   // Every balloon that was dealt is in the hand or in the net, and there are no others.
   claim every number: Int {
     @hand.count_of(number) + homes(@net.filled, number) == homes(@solution.filled, number)

@@ -21,6 +21,10 @@ pub type Gap {
   // The gap is the tighter of the two spaces that its sides leave.
   claim @far.number <= @a.number + @b.number + @c.number
 
+pub spec fn is_between(gap: Gap, a: Circle, b: Circle, c: Circle, far: Circle) -> Bool {
+  gap.a == a and gap.b == b and gap.c == c and gap.far == far
+}
+
 // Returns none unless the circles do make such a gap.
 pub fn Gap.between(a: Circle, b: Circle, c: Circle, far: Circle) -> Gap? {
   if not (a.touches(b) and a.touches(c) and b.touches(c)) { return none }

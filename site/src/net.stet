@@ -1,6 +1,6 @@
 // A net, with the three balloons that it starts with and those that have been added since.
 import ./circle { Circle }
-import ./gap { Gap, is_opening }
+import ./gap { Gap, is_between, is_opening }
 
 pub type Net {
   pub readonly rim: Circle,
@@ -8,11 +8,35 @@ pub type Net {
   pub readonly first_gaps: List<Gap>,
   pub readonly filled: List<Gap> = [],
 }
+  claim @rim.number < 0 and are_gaps_among(@first_gaps, @rim, @first_balloons)
   // Each gap was open at the time when it was filled.
   claim every i in 0..@filled.size { is_open_after(@first_gaps, @filled[..i], @filled[i]) }
+  claim every method { began_alike(self, old self) }
+
+// Four touching circles leave four gaps, each between a different three of them.
+spec fn are_gaps_among(gaps: [Gap], rim: Circle, balloons: [Circle]) -> Bool {
+  [a, b, c] = balloons else return false
+  gaps.size == 4
+    and is_between(gaps[0], rim, a, b, c)
+    and is_between(gaps[1], rim, a, c, b)
+    and is_between(gaps[2], rim, b, c, a)
+    and is_between(gaps[3], a, b, c, rim)
+}
+
+// The two nets were the same at dawn.
+pub spec fn began_alike(one: Net, other: Net) -> Bool {
+  one.rim == other.rim
+    and one.first_balloons == other.first_balloons
+    and one.first_gaps == other.first_gaps
+}
 
 pub spec fn is_open_after(first_gaps: [Gap], filled: [Gap], gap: Gap) -> Bool {
-  not filled.has(gap) and (first_gaps.has(gap) or filled.any(parent => is_opening(parent, gap)))
+  has_opened(first_gaps, filled, gap) and not filled.has(gap)
+}
+
+// The gap was there at dawn, or a balloon has opened it. It may have been filled since.
+pub spec fn has_opened(first_gaps: [Gap], filled: [Gap], gap: Gap) -> Bool {
+  first_gaps.has(gap) or filled.any(parent => is_opening(parent, gap))
 }
 
 pub fn Net.is_open(self, gap: Gap) -> Bool {
@@ -27,8 +51,7 @@ pub fn Net.open_gaps(self) -> List<Gap> {
   var gaps = copy @first_gaps
   for done, filled in @filled {
     invariant every gap: Gap {
-      gaps.has(gap)
-        == (@first_gaps.has(gap) or @filled[..done].any(parent => is_opening(parent, gap)))
+      gaps.has(gap) == has_opened(@first_gaps, @filled[..done], gap)
     }
 
     gaps.append(filled.openings())
@@ -37,13 +60,36 @@ pub fn Net.open_gaps(self) -> List<Gap> {
   gaps.filter(gap => not @filled.has(gap))
 }
 
-pub fn Net.balloons(self) -> List<Circle> { @first_balloons + @filled.map(gap => gap.balloon()) }
+// The balloons that the page draws.
+pub fn Net.balloons(self) -> List<Circle> {
+  claim result.size == 3 + @filled.size and result[..3] == @first_balloons
+  claim every i, gap in @filled { result[3 + i] == gap.balloon() }
+
+  // The player can see all three sides of every gap that's open.
+  claim every gap: Gap {
+    if is_open_after(@first_gaps, @filled, gap) { has_sides_in(gap, @rim, result) }
+  }
+
+  var balloons = @first_balloons
+  for done, filled in @filled {
+    invariant every gap: Gap {
+      if has_opened(@first_gaps, @filled[..done], gap) { has_sides_in(gap, @rim, balloons) }
+    }
+
+    balloons.push(filled.balloon())
+  }
+
+  balloons
+}
+
+spec fn has_sides_in(gap: Gap, rim: Circle, balloons: [Circle]) -> Bool {
+  (gap.a == rim or balloons.has(gap.a)) and balloons.has(gap.b) and balloons.has(gap.c)
+}
 
 // Returns false, and does nothing, if the gap isn't open.
 pub fn Net.fill(edit self, gap: Gap) -> ignorable Bool {
   claim result == is_open_after(@first_gaps, old @filled, gap)
   claim @filled == if result { old @filled + [gap] } else { old @filled }
-  claim @first_gaps == old @first_gaps
 
   if not @is_open(gap) { return false }
   @filled.push(gap)
@@ -53,9 +99,15 @@ pub fn Net.fill(edit self, gap: Gap) -> ignorable Bool {
 // The net as it was at dawn.
 pub fn Net.emptied(self) -> Net { Net { ..self, filled: [] } }
 
+spec fn first_numbers(net: Net) -> [Int] {
+  [net.rim.number] + net.first_balloons.map(balloon => balloon.number)
+}
+
 // Lays out a net from the numbers of its rim and its three balloons, in rising order. Returns none
 // unless they can all touch, and no gap between them has room for a balloon larger than its sides.
 pub fn Net.of_numbers(numbers: [Int]) -> Net? {
+  claim if result is some(net) { first_numbers(net) == numbers }
+
   [rim_number, first, second, third] = numbers else return none
   if rim_number >= 0 { return none }
 
@@ -72,6 +124,8 @@ pub fn Net.of_numbers(numbers: [Int]) -> Net? {
 }
 
 fn arrange(rim: Circle, first: Int, second: Int, third: Int) -> Net? {
+  claim if result is some(net) { first_numbers(net) == [rim.number, first, second, third] }
+
   for a in along_rim(rim, first) {
     for b in along_rim(rim, second).filter(b => b.touches(a)) {
       for c in along_rim(rim, third) {
@@ -85,6 +139,8 @@ fn arrange(rim: Circle, first: Int, second: Int, third: Int) -> Net? {
 
 // The whole-number circles that have this number and touch the rim.
 fn along_rim(rim: Circle, number: Int) -> List<Circle> {
+  claim every circle in result { circle.number == number }
+
   reach = number / -rim.number + 1
   (middle_x, middle_y) = (number * rim.x / rim.number, number * rim.y / rim.number)
   var found = List<Circle>()
