@@ -2,9 +2,10 @@
 import json { Json }
 import ./advice { Advice, advise }
 import ./circle { Place }
-import ./game { Game }
+import ./game { Game, homes, is_taken_back }
 import ./gap { Gap, Verdict }
 import ./levels { Level }
+import ./net { is_open_after }
 
 pub table Star | label: Str {
   aloft        | "Every balloon placed"
@@ -19,14 +20,26 @@ pub type Attempt {
   pub readonly has_missed: Bool = false,
   pub readonly has_had_help: Bool = false,
 }
+  // No move changes what was dealt, or the level and the seed by which it's saved.
+  claim every method { @game.solution == old @game.solution }
+  claim every method { @level == old @level and @seed == old @seed }
+
+spec fn is_fresh(attempt: Attempt) -> Bool {
+  attempt.game.net.filled.is_empty() and not attempt.has_missed and not attempt.has_had_help
+}
 
 pub fn Attempt.new(level: Level, seed: Int) -> Attempt {
+  claim result.level == level and result.seed == seed and is_fresh(result)
+  claim if level.game(seed) returns dealt { result.game == dealt }
+
   Attempt { level, seed, game: level.game(seed) }
 }
 
 // A fresh attempt with the level's next hand. Nearby seeds can deal the same one, and the first
 // level has no other.
 pub fn Attempt.redealt(self) -> Attempt {
+  claim result.level == @level and is_fresh(result)
+
   dealt = @level.game(@seed).hand.sorted()
   for step in 1..=30 {
     next = Attempt(@level, @seed +% step)
@@ -37,28 +50,75 @@ pub fn Attempt.redealt(self) -> Attempt {
 }
 
 pub fn Attempt.drop(edit self, number: Int, gap: Gap) -> Verdict? {
+  spec before = old @game
+  spec is_allowed =
+    before.hand.has(number) and is_open_after(before.net.first_gaps, before.net.filled, gap)
+  claim result == if is_allowed { some(gap.judge(number)) } else { none }
+  claim if result == :fits {
+    @game.net.filled == before.net.filled + [gap]
+  } else {
+    @game == before
+  }
+
+  claim @has_missed == (old @has_missed or result == :too_big or result == :too_small)
+  claim @has_had_help == old @has_had_help
+
   verdict = try @game.drop(number, gap)
   if verdict != :fits { @has_missed = true }
   verdict
 }
 
 pub fn Attempt.take_back(edit self, gap: Gap) {
+  claim is_taken_back(gap, old @game.net, @game.net)
+  claim @has_had_help and @has_missed == old @has_missed
+
   @game.take_back(gap)
   @has_had_help = true
 }
 
 pub fn Attempt.hint(edit self) -> Advice? {
+  claim @game == old @game and @has_missed == old @has_missed
+  claim @has_had_help == (old @has_had_help or result is not none)
+
   hint = try advise(@game)
   @has_had_help = true
   hint
 }
 
 pub fn Attempt.has_earned(self, star: Star) -> Bool {
+  spec is_lost = (star == :sure_eye and @has_missed) or (star == :foresight and @has_had_help)
+  claim result == (@game.hand.is_empty() and not is_lost)
+
   @game.is_won() and match star {
     :aloft => true
     :sure_eye => not @has_missed
     :foresight => not @has_had_help
   }
+}
+
+// Every hand can be placed on the page. This shows it by playing one with the page's own move,
+// choosing only among the slots and the gaps that the page offers.
+pub fn flown(level: Level, seed: Int) -> Attempt {
+  claim result.level == level and result.seed == seed and result.game.hand.is_empty()
+  claim not result.has_missed and not result.has_had_help
+
+  var attempt = Attempt(level, seed)
+  solution = copy attempt.game.solution
+  for done, gap in solution.filled {
+    invariant attempt.game.solution == solution
+      and attempt.game.net.filled == solution.filled[..done]
+    invariant not attempt.has_missed and not attempt.has_had_help
+
+    number = gap.number()
+    prove homes(solution.filled[..done], number) < homes(solution.filled, number)
+    prove attempt.game.hand.has(number)
+    if attempt.game.dealt_numbers().has(number) and attempt.game.net.open_gaps().has(gap) {
+      _ = attempt.drop(number, gap)
+    }
+  }
+
+  prove if attempt.game.hand.first() is some(number) { attempt.game.hand.count_of(number) == 0 }
+  attempt
 }
 
 pub data SavedAttempt { seed: Int, placed: List<Place>, has_missed: Bool, has_had_help: Bool }
@@ -75,6 +135,10 @@ pub fn Attempt.saved(self) -> SavedAttempt {
 
 // The moves are played again, so nothing that's saved can get around the rules.
 pub fn Attempt.resumed(level: Level, saved: SavedAttempt) -> Attempt {
+  claim result.level == level and result.seed == saved.seed
+  claim if level.game(saved.seed) returns dealt { result.game.solution == dealt.solution }
+  claim result.has_missed == saved.has_missed and result.has_had_help == saved.has_had_help
+
   var game = level.game(saved.seed)
   for place in saved.placed {
     gap = game.net.open_gaps().first_where(gap => gap.balloon().place() == place) else continue

@@ -2,7 +2,7 @@
 // chooses can be placed.
 import random
 import ./gap { Gap }
-import ./net { Net }
+import ./net { Net, began_alike }
 
 // A hand has `size` balloons, none numbered above `highest`, and sets the player `forks` choices.
 pub data Recipe { size: Int, highest: Int, forks: Int }
@@ -16,6 +16,8 @@ const shortlist_size = 3
 
 // Returns the net with the hand's balloons in it. The same seed gives the same hand.
 pub fn deal(empty: Net, recipe: Recipe, seed: Int) -> Net {
+  claim began_alike(result, empty)
+
   var rng = random.new(seed), net = empty
   var forks = find_forks(empty, recipe.highest)
   rng.shuffle(edit forks)

@@ -14,7 +14,7 @@ pub type Game { pub readonly net: Net, pub readonly hand: List<Int>, pub readonl
   claim every method { @solution == old @solution }
 
 // How many of the gaps this number fits.
-spec fn homes(gaps: [Gap], number: Int) -> Int {
+pub spec fn homes(gaps: [Gap], number: Int) -> Int {
   gaps.count(gap => 2 * (gap.a.number + gap.b.number + gap.c.number) - gap.far.number == number)
 }
 
@@ -24,15 +24,27 @@ pub fn Game.new(solution: Net) -> Game {
   Game { net: solution.emptied(), hand: solution.filled.map(gap => gap.number()), solution }
 }
 
-pub fn Game.is_won(self) -> Bool { @hand.is_empty() }
+pub fn Game.is_won(self) -> Bool {
+  claim result == (@hand.size == 0)
+
+  @hand.is_empty()
+}
 
 // Each number that was dealt, once, in rising order.
 pub fn Game.dealt_numbers(self) -> List<Int> {
+  // The page has a slot for each of these, so no balloon in the hand is out of reach.
+  claim every number in @hand { result.has(number) }
+
   var numbers = List<Int>()
-  for gap in @solution.filled {
+  for done, gap in @solution.filled {
+    invariant every number: Int {
+      numbers.has(number) == (homes(@solution.filled[..done], number) > 0)
+    }
+
     if not numbers.has(gap.number()) { numbers.push(gap.number()) }
   }
 
+  prove every number in @hand { @hand.count_of(number) > 0 and numbers.has(number) }
   numbers.sorted()
 }
 
@@ -56,15 +68,7 @@ pub fn Game.drop(edit self, number: Int, gap: Gap) -> Verdict? {
 
 // Returns a gap's balloon to the hand, along with all those whose gaps depended on it.
 pub fn Game.take_back(edit self, gap: Gap) {
-  claim not @net.filled.has(gap)
-
-  // Nothing new goes in. Any other balloon stays if its gap is a first one, or if the balloon that
-  // opened its gap stays. By Net's own claim, the rest can't.
-  spec before = old @net.filled
-  claim every other in @net.filled { before.has(other) }
-  claim every i, other in before {
-    if other != gap and is_supported(@net, before[..i], other) { @net.filled.has(other) }
-  }
+  claim is_taken_back(gap, old @net, @net)
 
   var net = @net.emptied(), hand = @hand
   for done, filled in @net.filled {
@@ -78,6 +82,16 @@ pub fn Game.take_back(edit self, gap: Gap) {
 
   @net = net
   @hand = hand
+}
+
+// The gap is empty, and nothing new has gone in. Any other balloon stays if its gap is a first one,
+// or if the balloon that opened its gap stays. By Net's own claim, the rest can't.
+pub spec fn is_taken_back(gap: Gap, before: Net, after: Net) -> Bool {
+  not after.filled.has(gap)
+    and (every other in after.filled { before.filled.has(other) })
+    and every i, other in before.filled {
+      if other != gap and is_supported(after, before.filled[..i], other) { after.filled.has(other) }
+    }
 }
 
 // The gap was there at dawn, or was opened by one of the `earlier` balloons that's still in the

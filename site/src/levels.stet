@@ -1,7 +1,7 @@
 // The nets of one morning, in the order that they're played.
 import ./dealer { Recipe, deal }
 import ./game { Game }
-import ./net { Net }
+import ./net { Net, first_numbers }
 
 // Two unlike gaps seldom take the same number. The nets with forks are ones where that happens
 // while the balloons are still large enough to see.
@@ -25,6 +25,8 @@ pub fn Level.net(self) -> Net {
 }
 
 pub fn Level.game(self, seed: Int) -> Game {
+  claim first_numbers(result.net) == @numbers and result.net.filled.is_empty()
+
   Game(deal(@net(), Recipe { size: @size, highest: @highest, forks: @forks }, seed))
 }
 

@@ -99,7 +99,7 @@ pub fn Net.fill(edit self, gap: Gap) -> ignorable Bool {
 // The net as it was at dawn.
 pub fn Net.emptied(self) -> Net { Net { ..self, filled: [] } }
 
-spec fn first_numbers(net: Net) -> [Int] {
+pub spec fn first_numbers(net: Net) -> [Int] {
   [net.rim.number] + net.first_balloons.map(balloon => balloon.number)
 }
 
