@@ -1,6 +1,7 @@
 // Works out a good next move from any position, for hints.
 import ./game { Game }
 import ./gap { Gap }
+import ./net { is_open_after }
 
 pub type Advice = fill(Gap) | take_back(Gap)
 
@@ -10,8 +11,17 @@ pub fn Advice.gap(self) -> Gap {
   }
 }
 
+// The gap is open, and its balloon is in the hand.
+spec fn can_fill(game: Game, gap: Gap) -> Bool {
+  is_open_after(game.net.first_gaps, game.net.filled, gap) and game.hand.has(gap.number())
+}
+
 // Returns none if the game is won.
 pub fn advise(game: Game) -> Advice? {
+  // A hint never asks for a move that can't be made.
+  claim if result is some(:fill(gap)) { can_fill(game, gap) }
+  claim if result is some(:take_back(gap)) { game.net.filled.has(gap) }
+
   if game.is_won() { return none }
   if winning_move(game) is some(gap) { return :fill(gap) }
 
@@ -27,12 +37,16 @@ pub fn advise(game: Game) -> Advice? {
 
 // Whether balloons are left, and none of them fits any open gap.
 pub fn is_stuck(game: Game) -> Bool {
+  claim result == (not game.hand.is_empty() and every gap: Gap { not can_fill(game, gap) })
+
   not game.is_won() and not game.net.open_gaps().any(gap => game.hand.has(gap.number()))
 }
 
 // A balloon only opens gaps for smaller ones. So the largest in the hand has to go into a gap
 // that's open already, and it may as well go first.
 fn winning_move(game: Game) -> Gap? {
+  claim if result is some(gap) { can_fill(game, gap) }
+
   largest = try game.hand.min()
   for gap in game.net.open_gaps() {
     if gap.number() != largest { continue }

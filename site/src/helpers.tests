@@ -1,5 +1,7 @@
 // Steps and questions that the page tests share.
 import test_tabs { BrowserTab, css }
+import ./circle { Circle }
+import ./gap { Gap }
 import ./levels { Level }
 import ./words { whereabouts }
 
@@ -42,12 +44,14 @@ pub fn place_between(tab: BrowserTab, number: Int, sides: Str) {
   tab.press_in(css("[aria-label^='Gap between {sides},']"), "enter")
 }
 
+pub fn try_in(tab: BrowserTab, number: Int, rim: Circle, gap: Gap) {
+  tab.press_in(slot(number), "enter")
+  tab.press_in("Gap {whereabouts(rim, gap)}", "enter")
+}
+
 pub fn play_solution(tab: BrowserTab, level: Level) {
   solution = level.game(0).solution
-  for gap in solution.filled {
-    tab.press_in(slot(gap.number()), "enter")
-    tab.press_in("Gap {whereabouts(solution.rim, gap)}", "enter")
-  }
+  for gap in solution.filled { try_in(tab, gap.number(), solution.rim, gap) }
 }
 
 pub fn placed(tab: BrowserTab) -> Text { tab.texts(css("#net .placed text")).join(" ") }

@@ -17,6 +17,15 @@ const dead_end =
   "Nothing in your hand has a home now. Some balloon fits another gap too, so take it back."
 
 pub fn News.sentence(self, attempt: Attempt) -> Text {
+  // A drop is described correctly. Only a fit that leaves no move is announced in another way.
+  claim if self is :dropped(number, gap) {
+    if number == gap.number() and is_stuck(attempt.game) {
+      result == dead_end
+    } else {
+      describes(result, number, gap)
+    }
+  }
+
   match self {
     :nothing => invitation(attempt)
     :picked(_) if is_stuck(attempt.game) => dead_end
@@ -40,7 +49,23 @@ fn invitation(attempt: Attempt) -> Text {
   "Pick a balloon, and find the gap where it touches all three sides."
 }
 
+// The sentence starts by comparing the balloon rightly with the one that touches all three sides.
+// A lower number is a larger balloon.
+spec fn describes(sentence: Str, number: Int, gap: Gap) -> Bool {
+  if number < gap.number() {
+    return sentence.starts_with("{number} is too big for the gap ")
+  }
+
+  if number > gap.number() {
+    return sentence.starts_with("{number} is too small for the gap ")
+  }
+
+  sentence.starts_with("{number} fits exactly")
+}
+
 fn describe_drop(number: Int, gap: Gap) -> Text {
+  claim describes(result, number, gap)
+
   match gap.judge(number) {
     :fits => "{number} fits exactly, and opens three new gaps."
     :too_big => "{number} is too big for the gap {between(gap)}. It needs a higher number."
