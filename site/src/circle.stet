@@ -76,3 +76,50 @@ pub fn Circle.across(self, a: Circle, b: Circle, c: Circle) -> Circle {
     inverse: 2 * (a.inverse + b.inverse + c.inverse) - @inverse,
   }
 }
+
+// How far apart two circles are, by a measure that's linear in each of them. It's -2 from a circle
+// to itself, 2 if they touch, and more if there's space between them.
+pub spec fn separation(a: Circle, b: Circle) -> Int {
+  opaque
+  a.number * b.inverse + b.number * a.inverse - 2 * (a.x * b.x + a.y * b.y)
+}
+
+pub proof fn separation_basics(a: Circle, b: Circle) {
+  about separation(a, b)
+  claim separation(a, b) == separation(b, a)
+  claim (separation(a, b) == 2) == are_in_contact(a, b)
+  claim if a == b { separation(a, b) == -2 }
+}
+
+pub proof fn separation_is_linear(
+  other: Circle,
+  near: Circle,
+  far: Circle,
+  a: Circle,
+  b: Circle,
+  c: Circle,
+) {
+  require is_across(near, far, a, b, c)
+  claim separation(other, near) + separation(other, far)
+    == 2 * (separation(other, a) + separation(other, b) + separation(other, c))
+}
+
+// The square of the distance between the centers, less that of the sum of the radii, and scaled as
+// in `are_tangent`.
+pub spec fn leeway(a: Circle, b: Circle) -> Int {
+  opaque
+  across = a.x * b.number - b.x * a.number
+  down = a.y * b.number - b.y * a.number
+  across * across + down * down - (a.number + b.number) * (a.number + b.number)
+}
+
+pub proof fn separation_is_distance(a: Circle, b: Circle) {
+  require separation(a, b) >= 2 and b.number > 0
+  claim if a.number > 0 { leeway(a, b) >= 0 } else { leeway(a, b) <= 0 }
+
+  prove b.number * b.number * (a.x * a.x + a.y * a.y - 1)
+    == b.number * b.number * (a.number * a.inverse)
+  prove a.number * a.number * (b.x * b.x + b.y * b.y - 1)
+    == a.number * a.number * (b.number * b.inverse)
+  prove leeway(a, b) == a.number * b.number * (separation(a, b) - 2)
+}

@@ -43,9 +43,13 @@ pub fn Gap.number(self) -> Int {
   2 * (@a.number + @b.number + @c.number) - @far.number
 }
 
+pub spec fn fills(balloon: Circle, gap: Gap) -> Bool {
+  is_across(balloon, gap.far, gap.a, gap.b, gap.c)
+}
+
 // The balloon that fits.
 pub fn Gap.balloon(self) -> Circle {
-  claim result.number == @number()
+  claim result.number == @number() and fills(result, self)
   claim are_tangent(@a, result) and are_tangent(@b, result) and are_tangent(@c, result)
 
   balloon = @far.across(@a, @b, @c)
@@ -77,8 +81,7 @@ pub fn Gap.openings(self) -> List<Gap> {
 pub spec fn is_opening(parent: Gap, gap: Gap) -> Bool {
   (a, b, c) = (parent.a, parent.b, parent.c)
   around = (gap.a, gap.b, gap.far)
-  (around == (a, b, c) or around == (a, c, b) or around == (b, c, a))
-    and is_across(gap.c, parent.far, a, b, c)
+  (around == (a, b, c) or around == (a, c, b) or around == (b, c, a)) and fills(gap.c, parent)
 }
 
 pub fn Gap.opens(self, gap: Gap) -> Bool {

@@ -1,6 +1,6 @@
 // A net, with the three balloons that it starts with and those that have been added since.
 import ./circle { Circle }
-import ./gap { Gap, is_between, is_opening }
+import ./gap { Gap, fills, is_between, is_opening }
 
 pub type Net {
   pub readonly rim: Circle,
@@ -63,7 +63,7 @@ pub fn Net.open_gaps(self) -> List<Gap> {
 // The balloons that the page draws.
 pub fn Net.balloons(self) -> List<Circle> {
   claim result.size == 3 + @filled.size and result[..3] == @first_balloons
-  claim every i, gap in @filled { result[3 + i] == gap.balloon() }
+  claim every i, gap in @filled { fills(result[3 + i], gap) }
 
   // The player can see all three sides of every gap that's open.
   claim every gap: Gap {

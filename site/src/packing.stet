@@ -1,0 +1,221 @@
+// The proof that no balloon overlaps another or leaves the net. Nothing here runs.
+//
+// Each gap is fenced in by the circle through its three corners. At dawn, no circle of the net is
+// inside an open gap's fence, and no fence is inside another. Filling a gap keeps that true, since
+// the new balloon and the three new fences are all inside the old one.
+import ./circle { Circle, leeway, separation, separation_is_distance, separation_is_linear }
+import ./gap { Gap, fills, is_opening }
+import ./net { Net, is_open_after }
+
+pub proof fn balloons_are_packed(net: Net, later: Int) {
+  require net.balloons() returns _ and 0 <= later < 3 + net.filled.size
+
+  spec balloons = net.balloons()
+  claim every earlier in 0..later { are_apart(balloons[earlier], balloons[later]) }
+  claim is_inside(net.rim, balloons[later])
+
+  balloon = balloons[later]
+  if later >= 3 {
+    done = later - 3
+    gap = net.filled[done]
+    prove fills(balloon, gap)
+    sides_were_drawn(net, done, gap)
+    fit_clears_circle(net, done, gap, balloon, net.rim)
+    prove every earlier in 0..later { separation(balloons[earlier], balloon) >= 2 } by {
+      prove if earlier >= 3 { fills(balloons[earlier], net.filled[..done][earlier - 3]) }
+      fit_clears_circle(net, done, gap, balloon, balloons[earlier])
+    }
+  }
+
+  separation_is_distance(net.rim, balloon)
+  prove every earlier in 0..later { are_apart(balloons[earlier], balloon) } by {
+    separation_is_distance(balloons[earlier], balloon)
+  }
+}
+
+// Their centers are no closer than the sum of their radii.
+pub spec fn are_apart(one: Circle, other: Circle) -> Bool {
+  one.number > 0 and other.number > 0 and leeway(one, other) >= 0
+}
+
+// The balloon is the smaller, and their centers are no further apart than their radii differ.
+pub spec fn is_inside(rim: Circle, balloon: Circle) -> Bool {
+  0 < -rim.number < balloon.number and leeway(rim, balloon) <= 0
+}
+
+// This is negative if the circle is inside the gap's fence, and 0 for the gap's own sides.
+spec fn outsideness(circle: Circle, gap: Gap) -> Int {
+  separation(circle, gap.a)
+    + separation(circle, gap.b)
+    + separation(circle, gap.c)
+    - separation(circle, gap.far)
+}
+
+// This is negative if one gap's fence is inside the other's.
+spec fn apartness(one: Gap, other: Gap) -> Int {
+  outsideness(one.a, other)
+    + outsideness(one.b, other)
+    + outsideness(one.c, other)
+    - outsideness(one.far, other)
+}
+
+// These two are about the net as it was after its first `done` drops.
+spec fn was_open(net: Net, done: Int, gap: Gap) -> Bool {
+  require 0 <= done <= net.filled.size
+
+  is_open_after(net.first_gaps, net.filled[..done], gap)
+}
+
+spec fn was_drawn(net: Net, done: Int, circle: Circle) -> Bool {
+  require 0 <= done <= net.filled.size
+
+  circle == net.rim
+    or net.first_balloons.has(circle)
+    or net.filled[..done].any(gap => fills(circle, gap))
+}
+
+proof fn sides_were_drawn(net: Net, done: Int, gap: Gap) {
+  require 0 <= done <= net.filled.size and was_open(net, done, gap)
+  claim was_drawn(net, done, gap.a) and was_drawn(net, done, gap.b) and was_drawn(net, done, gap.c)
+  claim gap.c.number > -net.rim.number
+  decreases done
+
+  if done == 0 { return }
+  latest = net.filled[done - 1]
+  sides_were_drawn(net, done - 1, if was_open(net, done - 1, gap) { gap } else { latest })
+}
+
+proof fn circles_are_apart(net: Net, done: Int, one: Circle, other: Circle) {
+  require 0 <= done <= net.filled.size and was_drawn(net, done, one) and was_drawn(net, done, other)
+  claim one == other or separation(one, other) >= 2
+  decreases 2 * done
+
+  if done == 0 { return }
+  latest = net.filled[done - 1]
+  if was_drawn(net, done - 1, one) and was_drawn(net, done - 1, other) {
+    circles_are_apart(net, done - 1, one, other)
+  } else if was_drawn(net, done - 1, one) {
+    fit_clears_circle(net, done - 1, latest, other, one)
+  } else if was_drawn(net, done - 1, other) {
+    fit_clears_circle(net, done - 1, latest, one, other)
+  }
+}
+
+proof fn gap_is_empty(net: Net, done: Int, circle: Circle, gap: Gap) {
+  require 0 <= done <= net.filled.size and was_drawn(net, done, circle) and was_open(net, done, gap)
+  claim outsideness(circle, gap) >= 0
+  decreases 2 * done
+
+  if done == 0 { return }
+  latest = net.filled[done - 1]
+  if was_drawn(net, done - 1, circle) and was_open(net, done - 1, gap) {
+    gap_is_empty(net, done - 1, circle, gap)
+  } else if was_open(net, done - 1, gap) {
+    fit_clears_gap(net, done - 1, latest, circle, gap)
+  } else if was_drawn(net, done - 1, circle) {
+    prove is_opening(latest, gap)
+    sides_were_drawn(net, done - 1, latest)
+    circles_are_apart(net, done - 1, circle, gap.a)
+    circles_are_apart(net, done - 1, circle, gap.b)
+    gap_is_empty(net, done - 1, circle, latest)
+    circle_from_opening(circle, latest, gap)
+  } else {
+    prove is_opening(latest, gap) and fills(circle, latest)
+    prove circle == gap.c
+  }
+}
+
+proof fn gaps_are_apart(net: Net, done: Int, one: Gap, other: Gap) {
+  require 0 <= done <= net.filled.size and was_open(net, done, one) and was_open(net, done, other)
+  require one != other
+  claim apartness(one, other) >= 0
+  decreases 2 * done
+
+  if done == 0 { return }
+  latest = net.filled[done - 1]
+  if was_open(net, done - 1, one) and was_open(net, done - 1, other) {
+    gaps_are_apart(net, done - 1, one, other)
+  } else if was_open(net, done - 1, one) {
+    opening_clears_gap(net, done - 1, latest, other, one)
+  } else if was_open(net, done - 1, other) {
+    opening_clears_gap(net, done - 1, latest, one, other)
+  } else {
+    openings_are_apart(latest, one, other)
+  }
+}
+
+// The next three say that what a fit adds is clear of what was there.
+proof fn fit_clears_circle(net: Net, done: Int, gap: Gap, balloon: Circle, circle: Circle) {
+  require 0 <= done <= net.filled.size and was_open(net, done, gap) and fills(balloon, gap)
+  require was_drawn(net, done, circle)
+  claim separation(circle, balloon) >= 2
+  decreases 2 * done + 1
+
+  sides_were_drawn(net, done, gap)
+  circles_are_apart(net, done, circle, gap.a)
+  circles_are_apart(net, done, circle, gap.b)
+  circles_are_apart(net, done, circle, gap.c)
+  gap_is_empty(net, done, circle, gap)
+  circle_from_fit(circle, gap, balloon)
+}
+
+proof fn fit_clears_gap(net: Net, done: Int, gap: Gap, balloon: Circle, other: Gap) {
+  require 0 <= done <= net.filled.size and was_open(net, done, gap) and fills(balloon, gap)
+  require was_open(net, done, other) and other != gap
+  claim outsideness(balloon, other) >= 0
+  decreases 2 * done + 1
+
+  sides_were_drawn(net, done, gap)
+  gap_is_empty(net, done, gap.a, other)
+  gap_is_empty(net, done, gap.b, other)
+  gap_is_empty(net, done, gap.c, other)
+  gaps_are_apart(net, done, gap, other)
+  gap_from_fit(other, gap, balloon)
+}
+
+proof fn opening_clears_gap(net: Net, done: Int, gap: Gap, opening: Gap, other: Gap) {
+  require 0 <= done <= net.filled.size and was_open(net, done, gap) and is_opening(gap, opening)
+  require was_open(net, done, other) and other != gap
+  claim apartness(opening, other) >= 0
+  decreases 2 * done + 1
+
+  sides_were_drawn(net, done, gap)
+  gap_is_empty(net, done, opening.a, other)
+  gap_is_empty(net, done, opening.b, other)
+  gaps_are_apart(net, done, gap, other)
+  gap_from_fit(other, gap, opening.c)
+}
+
+// The rest is algebra about one gap.
+proof fn circle_from_fit(circle: Circle, gap: Gap, balloon: Circle) {
+  require fills(balloon, gap)
+  claim separation(circle, balloon) == separation(circle, gap.far) + 2 * outsideness(circle, gap)
+
+  separation_is_linear(circle, balloon, gap.far, gap.a, gap.b, gap.c)
+}
+
+proof fn circle_from_opening(circle: Circle, gap: Gap, opening: Gap) {
+  require is_opening(gap, opening)
+  claim outsideness(circle, opening)
+    == outsideness(circle, gap)
+      + 2 * (separation(circle, opening.a) + separation(circle, opening.b))
+
+  circle_from_fit(circle, gap, opening.c)
+}
+
+proof fn gap_from_fit(other: Gap, gap: Gap, balloon: Circle) {
+  require fills(balloon, gap)
+  claim outsideness(balloon, other) == outsideness(gap.far, other) + 2 * apartness(gap, other)
+
+  circle_from_fit(other.a, gap, balloon)
+  circle_from_fit(other.b, gap, balloon)
+  circle_from_fit(other.c, gap, balloon)
+  circle_from_fit(other.far, gap, balloon)
+}
+
+proof fn openings_are_apart(gap: Gap, one: Gap, other: Gap) {
+  require is_opening(gap, one) and is_opening(gap, other) and one != other
+  claim apartness(one, other) >= 0
+
+  prove one.c == other.c
+}
