@@ -3,7 +3,7 @@ import json { Json }
 import ./advice { Advice, advise }
 import ./circle { Place }
 import ./game { Game, homes, is_taken_back }
-import ./gap { Gap, Verdict }
+import ./gap { Gap, Verdict, is_place_of }
 import ./levels { Level }
 import ./net { is_open_after }
 
@@ -124,7 +124,14 @@ pub fn flown(level: Level, seed: Int) -> Attempt {
 pub data SavedAttempt { seed: Int, placed: List<Place>, has_missed: Bool, has_had_help: Bool }
 pub SavedAttempt is Json
 
+spec fn are_places_of(places: [Place], filled: [Gap]) -> Bool {
+  places.size == filled.size and every i, gap in filled { is_place_of(places[i], gap) }
+}
+
 pub fn Attempt.saved(self) -> SavedAttempt {
+  claim result.seed == @seed and are_places_of(result.placed, @game.net.filled)
+  claim result.has_missed == @has_missed and result.has_had_help == @has_had_help
+
   SavedAttempt {
     seed: @seed,
     placed: @game.net.filled.map(gap => gap.balloon().place()),
@@ -139,10 +146,22 @@ pub fn Attempt.resumed(level: Level, saved: SavedAttempt) -> Attempt {
   claim if level.game(saved.seed) returns dealt { result.game.solution == dealt.solution }
   claim result.has_missed == saved.has_missed and result.has_had_help == saved.has_had_help
 
+  // If the places were saved from a game with this deal, all its balloons are back where they were.
+  claim every played: Game {
+    if played.solution == result.game.solution and are_places_of(saved.placed, played.net.filled) {
+      result.game.net.filled == played.net.filled
+    }
+  }
+
   var game = level.game(saved.seed)
-  for place in saved.placed {
-    gap = game.net.open_gaps().first_where(gap => gap.balloon().place() == place) else continue
-    _ = game.drop(gap.number(), gap)
+  for done, place in saved.placed {
+    invariant every played: Game {
+      if played.solution == game.solution and are_places_of(saved.placed, played.net.filled) {
+        game.net.filled == played.net.filled[..done]
+      }
+    }
+
+    game.replay(place)
   }
 
   Attempt {

@@ -22,6 +22,11 @@ pub type Place = (Int, Int, Int)
 
 pub fn Circle.place(self) -> Place { (@number, @x, @y) }
 
+pub proof fn place_tells_circle(a: Circle, b: Circle) {
+  require a.place() == b.place() and a.number != 0
+  claim a == b
+}
+
 // The distance between the centers is the sum of the radii. Both sides of that are multiplied by
 // the two numbers, and squared.
 pub spec fn are_tangent(a: Circle, b: Circle) -> Bool {

@@ -1,6 +1,7 @@
 // One game: a hand of balloons, and the net that they go into.
-import ./gap { Gap, Verdict, is_opening }
-import ./net { Net, began_alike }
+import ./circle { Place }
+import ./gap { Gap, Verdict, is_opening, is_place_of }
+import ./net { Net, began_alike, is_open_after }
 
 // A hand is made by filling a net and taking its balloons out again, so `solution` is one way to
 // place it.
@@ -64,6 +65,41 @@ pub fn Game.drop(edit self, number: Int, gap: Gap) -> Verdict? {
   }
 
   verdict
+}
+
+// Drops the balloon that belongs in this place, if the rules allow it.
+pub fn Game.replay(edit self, place: Place) {
+  // If a game with this deal went on from here with a balloon in that place, then so does this one.
+  spec done = old @net.filled.size
+  claim every played: Game {
+    if goes_on_at(old self, played, place) { @net.filled == played.net.filled[..done + 1] }
+  }
+
+  prove every played: Game {
+    if goes_on_at(self, played, place) {
+      is_open_after(@net.first_gaps, @net.filled, played.net.filled[done])
+    }
+  }
+
+  gap = @net.open_gap_for(place) else return
+  number = gap.number()
+  prove every played: Game {
+    if goes_on_at(self, played, place) { played.net.filled[done] == gap and @hand.has(number) }
+  } by {
+    prove played.net.filled[done] == gap
+    prove homes(played.net.filled[..done], number) < homes(played.net.filled, number)
+    prove played.hand.count_of(number) < @hand.count_of(number)
+  }
+
+  _ = @drop(number, gap)
+}
+
+spec fn goes_on_at(game: Game, played: Game, place: Place) -> Bool {
+  done = game.net.filled.size
+  played.solution == game.solution
+    and done < played.net.filled.size
+    and game.net.filled == played.net.filled[..done]
+    and is_place_of(place, played.net.filled[done])
 }
 
 // Returns a gap's balloon to the hand, along with all those whose gaps depended on it.

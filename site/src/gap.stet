@@ -1,5 +1,5 @@
 // The gaps between balloons, and the rule that says which balloon fits one.
-import ./circle { Circle, all_in_contact, are_tangent, contact_is_tangency, is_across }
+import ./circle { Circle, Place, all_in_contact, are_tangent, contact_is_tangency, is_across }
 
 // Descartes's relation, which the numbers of any four touching circles satisfy.
 pub spec fn descartes(a: Int, b: Int, c: Int, d: Int) -> Bool {
@@ -45,6 +45,10 @@ pub fn Gap.number(self) -> Int {
 
 pub spec fn fills(balloon: Circle, gap: Gap) -> Bool {
   is_across(balloon, gap.far, gap.a, gap.b, gap.c)
+}
+
+pub spec fn is_place_of(place: Place, gap: Gap) -> Bool {
+  any balloon: Circle { fills(balloon, gap) and balloon.place() == place }
 }
 
 // The balloon that fits.

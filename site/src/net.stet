@@ -1,6 +1,7 @@
 // A net, with the three balloons that it starts with and those that have been added since.
-import ./circle { Circle }
-import ./gap { Gap, fills, is_between, is_opening }
+import ./circle { Circle, Place }
+import ./gap { Gap, fills, is_between, is_opening, is_place_of }
+import ./packing { place_tells_gap }
 
 pub type Net {
   pub readonly rim: Circle,
@@ -58,6 +59,25 @@ pub fn Net.open_gaps(self) -> List<Gap> {
   }
 
   gaps.filter(gap => not @filled.has(gap))
+}
+
+// The open gap whose balloon has this place.
+pub fn Net.open_gap_for(self, place: Place) -> Gap? {
+  claim every gap: Gap {
+    (result == gap) == (is_open_after(@first_gaps, @filled, gap) and is_place_of(place, gap))
+  }
+
+  gaps = @open_gaps()
+  for done, gap in gaps {
+    invariant every other in gaps[..done] { not is_place_of(place, other) }
+
+    balloon = gap.balloon()
+    if balloon.place() != place { continue }
+    proof place_tells_gap(self, gap, balloon)
+    return gap
+  }
+
+  none
 }
 
 // The balloons that the page draws.

@@ -3,8 +3,10 @@
 // Each gap is fenced in by the circle through its three corners. At dawn, no circle of the net is
 // inside an open gap's fence, and no fence is inside another. Filling a gap keeps that true, since
 // the new balloon and the three new fences are all inside the old one.
-import ./circle { Circle, leeway, separation, separation_is_distance, separation_is_linear }
-import ./gap { Gap, fills, is_opening }
+import ./circle {
+  Circle, leeway, place_tells_circle, separation, separation_is_distance, separation_is_linear,
+}
+import ./gap { Gap, fills, is_opening, is_place_of }
 import ./net { Net, is_open_after }
 
 pub proof fn balloons_are_packed(net: Net, later: Int) {
@@ -41,6 +43,25 @@ pub spec fn are_apart(one: Circle, other: Circle) -> Bool {
 // The balloon is the smaller, and their centers are no further apart than their radii differ.
 pub spec fn is_inside(rim: Circle, balloon: Circle) -> Bool {
   0 < -rim.number < balloon.number and leeway(rim, balloon) <= 0
+}
+
+// No two open gaps take a balloon in the same place, so a place is enough to save a move by.
+pub proof fn place_tells_gap(net: Net, gap: Gap, balloon: Circle) {
+  require is_open_after(net.first_gaps, net.filled, gap) and fills(balloon, gap)
+  claim every other: Gap {
+    if is_open_after(net.first_gaps, net.filled, other) and is_place_of(balloon.place(), other) {
+      other == gap
+    }
+  } by {
+    prove every same: Circle {
+      if same.place() == balloon.place() { same == balloon }
+    } by {
+      place_tells_circle(balloon, same)
+    }
+
+    circle_from_fit(other.far, other, balloon)
+    if other != gap { fit_clears_gap(net, net.filled.size, gap, balloon, other) }
+  }
 }
 
 // This is negative if the circle is inside the gap's fence, and 0 for the gap's own sides.
