@@ -15,6 +15,8 @@ pub fn Logbook.stars(self, level: Level) -> Int { @entry(level)?.stars else 0 }
 pub fn Logbook.flown(self) -> List<Level> { Level.all.filter(level => @stars(level) > 0) }
 
 pub fn Logbook.attempt(self, level: Level) -> Attempt {
+  claim result.level == level
+
   if @entry(level) is some(entry) {
     Attempt.resumed(level, entry.latest)
   } else {
@@ -23,6 +25,13 @@ pub fn Logbook.attempt(self, level: Level) -> Attempt {
 }
 
 pub fn Logbook.record(edit self, attempt: Attempt) {
+  spec earned = Star.all.count(star => attempt.has_earned(star))
+  claim @stars(attempt.level) == max(old @stars(attempt.level), earned)
+  claim @current == attempt.level and @entry(attempt.level)?.latest == attempt.saved()
+
+  // Playing one net never costs another its stars or its game.
+  claim every other: Level { other == attempt.level or @entry(other) == old @entry(other) }
+
   level = attempt.level
   stars = max(@stars(level), Star.all.count(star => attempt.has_earned(star)))
   @entries.retain(entry => entry.level != level)
