@@ -1,5 +1,5 @@
 // Steps and questions that the page tests share.
-import test_tabs { BrowserTab, css }
+import test_tabs { BrowserTab, css, open_tab }
 import ./circle { Circle }
 import ./gap { Gap }
 import ./levels { Level }
@@ -16,6 +16,14 @@ pub const middle = (0.0, -133.0)
 pub fn choose_level(tab: BrowserTab, level: Level) {
   tab.click("Your sky")
   tab.click(css("dialog [aria-label^='{level.title},']"))
+}
+
+// Without sound, a test can run in the simulated browser, which is much quicker.
+pub fn open_muted(level: Level) -> BrowserTab {
+  tab = open_tab("/")
+  tab.click("Turn sound off")
+  choose_level(tab, level)
+  tab
 }
 
 pub fn slot(number: Int) -> Text {

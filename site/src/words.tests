@@ -1,5 +1,5 @@
-import test_tabs { open_tab }
-import ./helpers { choose_level, placed, text_of, try_in }
+import test_tabs
+import ./helpers { open_muted, placed, text_of, try_in }
 import ./levels { Level }
 
 // The number that fits, from Descartes's formula with its square root, which the code doesn't use.
@@ -41,9 +41,7 @@ test "in every net, the page words and draws each verdict, and a misfit changes 
   level = Level.all[each(0..Level.all.size)]
   game = level.game(0)
   hand = game.hand.sorted()
-  tab = open_tab("/")
-  tab.click("Turn sound off")
-  choose_level(tab, level)
+  tab = open_muted(level)
   at_dawn = (placed(tab), text_of(tab, "#hand"))
   for number in [hand[0], hand[hand.size - 1]] {
     for gap in game.net.first_gaps.filter(gap => fitting_number(gap) != number) {
