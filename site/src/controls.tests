@@ -1,8 +1,10 @@
 import test_tabs { BrowserTab, css, open_tab }
 import ./helpers {
-  choose_level, click_at, fill_first_net, lower_half, lower_left, middle, place, place_between,
-  placed, play_solution, slot, text_of, upper_left,
+  choose_level, click_at, fill_first_net, lower_half, lower_left, middle, open_muted, place,
+  place_between, placed, play_solution, slot, text_of, try_in, upper_left,
 }
+import ./layout { disc_of }
+import ./levels { Level }
 
 with test_tabs
 
@@ -101,4 +103,29 @@ test "the keyboard goes to the hinted one of two gaps that take the same number"
   tab.click("Hint")
   tab.press_in(slot(77), "enter")
   expect tab.is_focused(css("[aria-label^='Gap between the net, 21 and 44']"))
+}
+
+test "even the smallest balloon can be clicked, and a take-back counts all that come with it" {
+  set_time_limit(120s)
+  tab = open_muted(:cirrus)
+  solution = Level.cirrus.game(0).solution
+  for gap in solution.filled[..7] { try_in(tab, gap.number(), solution.rim, gap) }
+  expect placed(tab) == "38 47 62 111 266 503 138 311 566 194"
+  for gap in [solution.filled[5], solution.filled[0]] {
+    center = disc_of(solution.rim, gap.balloon()).center
+    click_at(tab, (center.x, center.y))
+    tab.click("Take back {gap.number()}")
+  }
+
+  expect text_of(tab, "#news") == "The 111 is back in your hand, with 3 balloons that relied on it."
+  expect placed(tab) == "38 47 62 138 311"
+}
+
+test "a dead end is still announced after a reload, and when a balloon is picked" {
+  tab = take_wrong_turn()
+  place_between(tab, 101, "the net, 29 and 44")
+  tab.reload()
+  expect text_of(tab, "#news").starts_with("Nothing in your hand has a home now.")
+  tab.click(slot(128))
+  expect text_of(tab, "#news").starts_with("Nothing in your hand has a home now.")
 }

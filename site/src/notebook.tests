@@ -1,5 +1,5 @@
 import test_tabs { css, open_tab }
-import ./helpers { click_at, fill_first_net, middle, text_of }
+import ./helpers { click_at, fill_first_net, middle, open_muted, place_between, text_of }
 
 with test_tabs
 
@@ -19,4 +19,13 @@ test "an open gap's sum is shown without its answer" {
   tab.focus(css("[aria-label^='Gap between 3, 6 and 7']"))
   expect text_of(tab, ".working p") == "2 × (3 + 6 + 7) − −2 | = 32 + 2 = ?"
   expect tab.count(css(".ring")) == 4
+}
+
+test "the sums are right in a late net, where the numbers are large" {
+  tab = open_muted(:cirrus)
+  tab.focus(css("[aria-label^='Gap between the net, 47 and 62']"))
+  expect text_of(tab, ".working p") == "2 × (−21 + 47 + 62) − 38 | = 176 − 38 = ?"
+  place_between(tab, 315, "38, 47 and 62")
+  expect text_of(tab, ".working p") == "2 × (38 + 47 + 62) − −21 | = 294 + 21 = 315"
+  expect text_of(tab, "#relation") == "462² = 2 × 106,722"
 }

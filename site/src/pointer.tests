@@ -1,5 +1,7 @@
 import test_tabs { BrowserTab, css, open_blank_tab, open_tab, wait }
-import ./helpers { lower_half, middle, place, placed, slot, text_of, upper_left }
+import ./helpers { choose_level, lower_half, middle, place, placed, slot, text_of, upper_left }
+import ./layout { disc_of }
+import ./levels { Level }
 
 with test_tabs
 
@@ -81,4 +83,19 @@ test "a finger can tap a balloon, and then a gap" {
   tab.finger_down(css("#net"), 150.0, 380.0)
   tab.finger_up()
   expect placed(tab) == "2 2 3 3"
+}
+
+// The first net's radius is 1, which would hide a size that left the net out of account.
+test "a balloon keeps its true size in a late net, while it's dragged and once it's rejected" {
+  tab = open_tab("/")
+  choose_level(tab, :cirrus)
+  net = Level.cirrus.net()
+  center = disc_of(net.rim, net.first_gaps[3].balloon()).center
+  drag_over(tab, 111, (center.x, center.y))
+  width = tab.bounding_box(css("#net .air")).width * 21.0 / 111.0
+  expect tab.bounding_box(css("#carried")).width.is_near(width, 1.0)
+  tab.pointer_up()
+  wait(3s)
+  expect text_of(tab, "#news").starts_with("111 is too big for the gap between 38, 47 and 62.")
+  expect tab.bounding_box(css(".misfit .rubber")).width.is_near(width, 1.0)
 }

@@ -8,9 +8,13 @@ fn fitting_number(gap: Gap) -> Int {
   a + b + c + 2 * (F64(a * b + b * c + c * a).sqrt().round().to_int() else panic("no root"))
 }
 
-fn expected_sentence(number: Int, gap: Gap) -> Text {
+fn sides_of(gap: Gap) -> Text {
   largest = if gap.a.number > 0 { "{gap.a.number}" } else { "the net" }
-  named = "the gap between {largest}, {gap.b.number} and {gap.c.number}"
+  "{largest}, {gap.b.number} and {gap.c.number}"
+}
+
+fn expected_sentence(number: Int, gap: Gap) -> Text {
+  named = "the gap between {sides_of(gap)}"
   if number < fitting_number(gap) {
     return "{number} is too big for {named}. It needs a higher number."
   }
@@ -52,4 +56,15 @@ test "in every net, the page words and draws each verdict, and a misfit changes 
       expect (placed(tab), text_of(tab, "#hand")) == at_dawn
     }
   }
+}
+
+test "every hint names the balloon that fits its gap" {
+  var attempt = Attempt(Level.all[each(0..Level.all.size)], 0)
+  while attempt.hint() is some(:fill(gap)) {
+    expect News.hinted(:fill(gap)).sentence(attempt)
+      == "Put the {fitting_number(gap)} in the marked gap, between {sides_of(gap)}."
+    expect attempt.drop(fitting_number(gap), gap) == :fits
+  }
+
+  expect attempt.game.is_won()
 }
