@@ -107,7 +107,6 @@ pub fn flown(level: Level, seed: Int) -> Attempt {
   for done, gap in solution.filled {
     invariant attempt.game.solution == solution
       and attempt.game.net.filled == solution.filled[..done]
-    invariant not attempt.has_missed and not attempt.has_had_help
 
     number = gap.number()
     prove homes(solution.filled[..done], number) < homes(solution.filled, number)

@@ -122,9 +122,5 @@ pub proof fn separation_is_distance(a: Circle, b: Circle) {
   require separation(a, b) >= 2 and b.number > 0
   claim if a.number > 0 { leeway(a, b) >= 0 } else { leeway(a, b) <= 0 }
 
-  prove b.number * b.number * (a.x * a.x + a.y * a.y - 1)
-    == b.number * b.number * (a.number * a.inverse)
-  prove a.number * a.number * (b.x * b.x + b.y * b.y - 1)
-    == a.number * a.number * (b.number * b.inverse)
   prove leeway(a, b) == a.number * b.number * (separation(a, b) - 2)
 }

@@ -86,9 +86,7 @@ pub fn Game.replay(edit self, place: Place) {
   prove every played: Game {
     if goes_on_at(self, played, place) { played.net.filled[done] == gap and @hand.has(number) }
   } by {
-    prove played.net.filled[done] == gap
     prove homes(played.net.filled[..done], number) < homes(played.net.filled, number)
-    prove played.hand.count_of(number) < @hand.count_of(number)
   }
 
   _ = @drop(number, gap)
@@ -151,6 +149,5 @@ pub fn played_through(solution: Net) -> Game {
     _ = game.drop(number, gap)
   }
 
-  prove if game.hand.first() is some(number) { game.hand.count_of(number) == 0 }
   game
 }

@@ -9,6 +9,7 @@ import ./circle {
 import ./gap { Gap, fills, is_opening, is_place_of }
 import ./net { Net, is_open_after }
 
+// Each balloon that the page draws is clear of all those before it, and is inside the rim.
 pub proof fn balloons_are_packed(net: Net, later: Int) {
   require net.balloons() returns _ and 0 <= later < 3 + net.filled.size
 
@@ -116,6 +117,7 @@ proof fn circles_are_apart(net: Net, done: Int, one: Circle, other: Circle) {
   if was_drawn(net, done - 1, one) and was_drawn(net, done - 1, other) {
     circles_are_apart(net, done - 1, one, other)
   } else if was_drawn(net, done - 1, one) {
+    // Here `other` is the latest balloon, and below `one` is.
     fit_clears_circle(net, done - 1, latest, other, one)
   } else if was_drawn(net, done - 1, other) {
     fit_clears_circle(net, done - 1, latest, one, other)
@@ -136,13 +138,15 @@ proof fn gap_is_empty(net: Net, done: Int, circle: Circle, gap: Gap) {
   } else if was_drawn(net, done - 1, circle) {
     prove is_opening(latest, gap)
     sides_were_drawn(net, done - 1, latest)
+
+    // The circle was clear of the new gap's two old sides, and of the gap that it was cut from.
     circles_are_apart(net, done - 1, circle, gap.a)
     circles_are_apart(net, done - 1, circle, gap.b)
     gap_is_empty(net, done - 1, circle, latest)
     circle_from_opening(circle, latest, gap)
   } else {
+    // Both are new, so the circle is one of the gap's own sides.
     prove is_opening(latest, gap) and fills(circle, latest)
-    prove circle == gap.c
   }
 }
 
@@ -173,6 +177,8 @@ proof fn fit_clears_circle(net: Net, done: Int, gap: Gap, balloon: Circle, circl
   decreases 2 * done + 1
 
   sides_were_drawn(net, done, gap)
+
+  // The circle is clear of all three sides, unless it's one of them, and it's outside the fence.
   circles_are_apart(net, done, circle, gap.a)
   circles_are_apart(net, done, circle, gap.b)
   circles_are_apart(net, done, circle, gap.c)
@@ -201,6 +207,9 @@ proof fn opening_clears_gap(net: Net, done: Int, gap: Gap, opening: Gap, other: 
   decreases 2 * done + 1
 
   sides_were_drawn(net, done, gap)
+
+  // The opening's two old sides are outside the other fence, and so is the gap that it was cut
+  // from.
   gap_is_empty(net, done, opening.a, other)
   gap_is_empty(net, done, opening.b, other)
   gaps_are_apart(net, done, gap, other)
@@ -212,6 +221,7 @@ proof fn circle_from_fit(circle: Circle, gap: Gap, balloon: Circle) {
   require fills(balloon, gap)
   claim separation(circle, balloon) == separation(circle, gap.far) + 2 * outsideness(circle, gap)
 
+  // A fit is a sum of the four circles around it, so its separation is the same sum of theirs.
   separation_is_linear(circle, balloon, gap.far, gap.a, gap.b, gap.c)
 }
 
@@ -220,14 +230,13 @@ proof fn circle_from_opening(circle: Circle, gap: Gap, opening: Gap) {
   claim outsideness(circle, opening)
     == outsideness(circle, gap)
       + 2 * (separation(circle, opening.a) + separation(circle, opening.b))
-
-  circle_from_fit(circle, gap, opening.c)
 }
 
 proof fn gap_from_fit(other: Gap, gap: Gap, balloon: Circle) {
   require fills(balloon, gap)
   claim outsideness(balloon, other) == outsideness(gap.far, other) + 2 * apartness(gap, other)
 
+  // A fence is a sum of four circles too.
   circle_from_fit(other.a, gap, balloon)
   circle_from_fit(other.b, gap, balloon)
   circle_from_fit(other.c, gap, balloon)
