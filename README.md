@@ -32,14 +32,22 @@ numbers too, so rounding never decides a fit.
 
 | Rule | Proved | Only tested |
 |-|-|-|
-| Fits are exact | A number fits just when it's the larger solution of the relation for the gap's sides. That balloon touches all three sides exactly, and is smaller than each (gap.stet). | No balloon overlaps another or leaves the net. It's drawn in the right place, and the pointer finds the right gap. |
-| A rejection is described correctly | The verdict is "too big" just when the number is below that of the balloon that fits, and "too small" just when it's above (gap.stet). A rejection changes neither the hand nor the net (game.stet). | The sentence that the page shows for each verdict. |
-| Every hand can be placed | Whatever the dealer chooses, dropping its balloons in the order that it chose them empties the hand (`played_through` in game.stet). | The page offers the gaps that this needs. Each level deals a hand of its stated size, with a choice that matters from the fourth on. |
-| No balloon is lost or made up | After any drops and take-backs, the hand and the net hold just the numbers that were dealt. Each balloon went into a gap that was open (game.stet, net.stet). | A balloon opens no gaps but its own three (`Gap.opens`, which the claims share with the code). Which balloons come back with one that's taken back. |
+| Fits are exact | A number fits just when it's the larger solution of the relation for the gap's sides. That balloon touches all three sides exactly, is smaller than each, and opens three different gaps (gap.stet). | Turning whole numbers into pixels: a balloon is drawn at the right place and size, and the pointer finds the right gap. |
+| The gaps are real | A net starts with its level's numbers, and with the four gaps between its rim and its three balloons. The list of gaps that the page offers has every open gap and no other, and each lies between circles of the net (net.stet, levels.stet). No balloon overlaps another or leaves the net (packing.stet). | No gap is listed twice. The board draws every gap and balloon in those lists. |
+| A rejection is described correctly | The verdict is "too big" just when the number is below that of the balloon that fits, and "too small" just when it's above (gap.stet). The sentence for the drop begins by saying so (words.stet). A rejection changes neither the hand nor the net (attempt.stet). | The rest of that sentence, which names the sides and says to go higher or lower. The page shows the sentence for the drop that was made. |
+| Every hand can be placed | For any level and seed, dropping the balloons in the dealer's order empties the hand. That uses the page's own move, and only the slots and gaps in the lists that it offers (`flown` in attempt.stet). | Each level does deal a hand, of its stated size, with a choice that matters from the fourth on. |
+| No balloon is lost or made up | No move changes the deal. After any drops and take-backs, the hand and the net hold just the numbers that were dealt. Each balloon went into a gap that was open. A take-back returns the chosen balloon, those that relied on it, and no others (attempt.stet, game.stet, net.stet). | Which balloon the Take back button chooses, and the counts that the page shows. |
+| Help is honest | A game counts as a dead end just when balloons are left and none fits an open gap. A hint is always a move that can be made (advice.stet). | The page announces a dead end. There's a hint until the game is won, and following hints wins it. |
+| Stars are earned | There's no star until the hand is empty. A misfit costs one, a hint or a take-back costs another, and no other move costs any (attempt.stet). Recording a game keeps that net's best stars, and leaves the other nets alone (logbook.stet). | The stars that the page shows. |
+| A saved game comes back | Saving an attempt and resuming it at the same level gives the same deal, with the same balloons in the same gaps and the same stars lost. Whatever was saved, the game that's resumed has no balloon that wasn't dealt, or that went into a gap that wasn't open (attempt.stet). | The page saves after every move, and opens the right entry. The trip through JSON and the browser's storage, with one tab or two. |
+
+The proofs stop at plain values. None covers a view, or the handlers in play.stet and pointer.stet
+that turn a click into a move, so the tests play all twelve nets on the page and read them back. The
+notebook's sums, the lace, dragging and the layout are only tested. No test listens to the sound.
 
 The proofs are about calls that return, so they don't rule out an overflow, which the levels' small
-numbers are far from. Hints, dead ends, stars, saving, the lace, dragging and the layout are only
-tested. No test listens to the sound.
+numbers are far from. That a level's four circles can all touch is checked at run time, each time
+that its net is laid out, and is tested for all twelve.
 
 ## The code
 
@@ -47,8 +55,10 @@ It's all in site/src, with each file's tests and styles beside it.
 
 | Part | Files |
 |-|-|
-| The proved rules | circle, gap, net, game |
-| Other plain functions | dealer, levels, advice, attempt, logbook, layout, lace, words |
+| The proved rules | circle, gap, net, game, attempt |
+| The proof that balloons don't overlap | packing |
+| Plain functions, with some claims | dealer, levels, advice, logbook, words |
+| Plain functions for drawing | layout, lace |
 | State and input | play, pointer, sound |
 | Views | app, masthead, board, hand, controls, notebook, flight, fleet, help, balloon, rigging, scenery |
 
