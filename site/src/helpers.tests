@@ -1,5 +1,5 @@
 // Steps and questions that the page tests share.
-import test_tabs { BrowserTab, css, open_tab }
+import test_tabs { BrowserTab, css, open_tab, wait }
 import ./circle { Circle }
 import ./gap { Gap }
 import ./levels { Level }
@@ -24,6 +24,12 @@ pub fn open_muted(level: Level) -> BrowserTab {
   tab.click("Turn sound off")
   choose_level(tab, level)
   tab
+}
+
+// Each step doubles the net's size.
+pub fn zoom_in(tab: BrowserTab, steps: Int) {
+  for _ in 0..steps { tab.click("Zoom in") }
+  wait(1s)
 }
 
 pub fn slot(number: Int) -> Text {

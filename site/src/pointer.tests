@@ -1,5 +1,7 @@
 import test_tabs { BrowserTab, css, open_blank_tab, open_tab, wait }
-import ./helpers { choose_level, lower_half, middle, place, placed, slot, text_of, upper_left }
+import ./helpers {
+  choose_level, lower_half, middle, place, placed, slot, text_of, upper_left, zoom_in,
+}
 import ./layout { disc_of }
 import ./levels { Level }
 
@@ -98,4 +100,15 @@ test "a balloon keeps its true size in a late net, while it's dragged and once i
   wait(3s)
   expect text_of(tab, "#news").starts_with("111 is too big for the gap between 38, 47 and 62.")
   expect tab.bounding_box(css(".misfit .rubber")).width.is_near(width, 1.0)
+}
+
+test "a balloon that's let go over the hand isn't dropped in a zoomed net behind it" {
+  tab = open_tab("/")
+  tab.resize(390, 800)
+  zoom_in(tab, 2)
+  tab.hover(slot(6))
+  tab.pointer_down()
+  tab.point_at(slot(6), 5.0, 5.0)
+  tab.pointer_up()
+  expect text_of(tab, "#news").starts_with("Pick a balloon")
 }
