@@ -1,4 +1,4 @@
-import test_tabs { BrowserTab, css, open_blank_tab, open_tab, wait }
+import test_tabs { BoundingBox, BrowserTab, css, open_blank_tab, open_tab, wait }
 import ./helpers {
   choose_level, lower_half, middle, place, placed, slot, text_of, upper_left, zoom_in,
 }
@@ -111,4 +111,30 @@ test "a balloon that's let go over the hand isn't dropped in a zoomed net behind
   tab.point_at(slot(6), 5.0, 5.0)
   tab.pointer_up()
   expect text_of(tab, "#news").starts_with("Pick a balloon")
+}
+
+test "at any zoom, a dragged balloon is only aimed at a part of the net that shows" {
+  set_time_limit(120s)
+  (width, height) = each((390, 800), (844, 390), (1280, 800))
+  tab = open_tab("/")
+  tab.resize(width, height)
+  frame = tab.bounding_box("View of the net")
+  for _ in 0..2 {
+    zoom_in(tab, 1)
+    tab.hover(slot(6))
+    tab.pointer_down()
+    var aims = 0
+    for x in 10..width by width / 6 {
+      for y in 10..height by height / 6 {
+        tab.point_at(css("main"), F64(x), F64(y))
+        if tab.count(css("#net.aiming")) == 0 { continue }
+        expect frame.overlaps(BoundingBox { x: F64(x), y: F64(y), width: 1.0, height: 1.0 })
+        aims += 1
+      }
+    }
+
+    expect aims > 0
+    tab.press("escape")
+    tab.pointer_up()
+  }
 }
