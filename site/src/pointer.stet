@@ -16,7 +16,12 @@ var carry: Carry? = none
 // The net is measured each time, since it can be zoomed.
 fn net_box() -> page.Rect? { page.rect("#net .air") }
 
+// A zoomed net reaches behind the panels, but only the part in its frame can be pointed at.
 fn in_net(position: Point) -> Point? {
+  frame = try page.rect(".zoomable-frame")
+  if not (frame.x <= position.x < frame.x + frame.width) { return none }
+  if not (frame.y <= position.y < frame.y + frame.height) { return none }
+
   box = try net_box()
   scale = 2.0 * net_radius / box.width
   Point {
