@@ -45,3 +45,9 @@ test "there's no gap in the middle of a balloon, or out in the sky" {
   expect gap_at(net, disc_of(net.rim, net.first_balloons[2]).center) is none
   expect gap_at(net, Point { x: 400.0, y: 400.0 }) is none
 }
+
+test "there's no gap in the middle of High Noon's tiny 192" {
+  net = Level.high_noon.game(2).solution
+  tiny = net.balloons().first_where(balloon => balloon.number == 192) else panic("it was dealt")
+  expect gap_at(net, disc_of(net.rim, tiny).center) is none
+}
