@@ -51,3 +51,18 @@ test "there's no gap in the middle of High Noon's tiny 192" {
   tiny = net.balloons().first_where(balloon => balloon.number == 192) else panic("it was dealt")
   expect gap_at(net, disc_of(net.rim, tiny).center) is none
 }
+
+test "the inner half of any balloon is never a gap" (seed: u8) {
+  net = Level.all[each(0..Level.all.size)].game(seed).solution
+  for disc in net.balloons().map(balloon => disc_of(net.rim, balloon)) {
+    for degrees in 0..360 by 45 {
+      (angle, reach) = (F64(degrees).to_radians(), 0.49 * disc.radius)
+      point = Point {
+        x: disc.center.x + reach * angle.cos(),
+        y: disc.center.y + reach * angle.sin(),
+      }
+
+      expect gap_at(net, point) is none
+    }
+  }
+}
