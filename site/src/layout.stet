@@ -22,6 +22,9 @@ pub fn Point.is_over_net(self) -> Bool { @x.hypot(@y) <= net_radius + slack }
 // How far inside the disc the point is, which is negative if it's outside.
 fn Disc.depth_of(self, point: Point) -> F64 { @radius - @center.distance_to(point) }
 
+// A small balloon gives less slack, or none of it would be left to click.
+fn Disc.holds_deeply(self, point: Point) -> Bool { @depth_of(point) > min(slack, @radius / 2.0) }
+
 fn Point.in_path(self) -> Text { "{@x.to_fixed(2)} {@y.to_fixed(2)}" }
 
 pub fn radius_of(rim: Circle, number: Int) -> F64 { net_radius * F64(-rim.number) / F64(number) }
@@ -36,9 +39,7 @@ pub fn disc_of(rim: Circle, circle: Circle) -> Disc {
 // The open gap that the point is in, or else is just beside.
 pub fn gap_at(net: Net, point: Point) -> Gap? {
   if not point.is_over_net() { return none }
-  if net.balloons().any(balloon => disc_of(net.rim, balloon).depth_of(point) > slack) {
-    return none
-  }
+  if net.balloons().any(balloon => disc_of(net.rim, balloon).holds_deeply(point)) { return none }
 
   gaps = net.open_gaps()
   if gaps.first_where(gap => is_within_corners(net.rim, gap, point)) is some(gap) { return gap }
