@@ -1,7 +1,7 @@
-import test_tabs { css, open_tab, wait }
+import test_tabs { BrowserTab, css, open_tab, wait }
 import ./helpers {
   choose_level, click_at, fill_first_net, lower_half, middle, place, placed, slot, text_of,
-  upper_left,
+  upper_left, zoom_in,
 }
 
 with test_tabs
@@ -113,4 +113,27 @@ test "a balloon is drawn at its true place and size" {
 test "random clicks and keys never break the page" {
   set_time_limit(120s)
   open_tab("/").run_random_steps(80)
+}
+
+fn is_in_frame(tab: BrowserTab, selector: Str) -> Bool {
+  (frame, box) = (tab.bounding_box("View of the net"), tab.bounding_box(css(selector)))
+  frame.x < box.x + box.width / 2.0 < frame.x + frame.width
+    and frame.y < box.y + box.height / 2.0 < frame.y + frame.height
+}
+
+test "a zoomed net shows the gap that the keyboard goes to" {
+  tab = open_tab("/")
+  zoom_in(tab, 2)
+  tab.press_in(slot(6), "enter")
+  wait(1s)
+  expect is_in_frame(tab, ".gap:focus")
+}
+
+test "a hint that's asked for again is brought back into view" {
+  tab = open_tab("/")
+  tab.click("Hint")
+  zoom_in(tab, 2)
+  tab.click("Hint")
+  wait(1s)
+  expect is_in_frame(tab, ".beacon")
 }
