@@ -1,7 +1,7 @@
 import test_tabs { BrowserTab, css, open_tab, wait }
 import ./helpers {
-  choose_level, click_at, fill_first_net, lower_half, middle, place, placed, slot, text_of,
-  upper_left, zoom_in,
+  choose_level, click_at, fill_first_net, lower_half, middle, open_muted, place, place_between,
+  placed, play_solution, slot, text_of, upper_left, zoom_in,
 }
 
 with test_tabs
@@ -136,4 +136,40 @@ test "a hint that's asked for again is brought back into view" {
   tab.click("Hint")
   wait(1s)
   expect is_in_frame(tab, ".beacon")
+}
+
+test "however far the net is zoomed, every stop of Tab in it shows, and so does every hint" {
+  set_time_limit(120s)
+  (width, height, steps) = each((1280, 800, 1), (390, 800, 3))
+  tab = open_muted(:crossroads)
+  tab.resize(width, height)
+  place_between(tab, 77, "the net, 29 and 32")
+  zoom_in(tab, steps)
+  tab.focus("View of the net")
+  for _ in 0..tab.count(css("#net [tabindex]")) {
+    tab.press("tab")
+    wait(1s)
+    expect is_in_frame(tab, "#net :focus")
+  }
+
+  // The first two hints are to take the 77 back, and the others are to fill a gap.
+  for hints in 0..4 {
+    if hints == 2 { tab.click("Take back 77") }
+    tab.press("h")
+    wait(1s)
+    expect is_in_frame(tab, ".beacon")
+    zoom_in(tab, steps)
+  }
+}
+
+test "a zoomed net is shown whole when it flies, and so is the next one" {
+  tab = open_muted(:first_light)
+  zoom_in(tab, 1)
+  play_solution(tab, :first_light)
+  expect is_in_frame(tab, "#net .tag")
+  wait(8s)
+  tab.press_in("Zoom in", "enter")
+  expect not is_in_frame(tab, "#net .tag")
+  tab.click("Next net")
+  expect is_in_frame(tab, "#net .tag")
 }
