@@ -1,4 +1,3 @@
-import extra/zoomable { Zoom, Zoomable }
 import widgets/dialog
 import widgets/tooltips
 import ./balloon { Sheen }
@@ -13,6 +12,7 @@ import ./notebook { Notebook }
 import ./play
 import ./pointer { CarriedBalloon }
 import ./scenery { Hills, Sky }
+import ./viewport { Viewport }
 
 live is_flying = play.game.is_won()
 
@@ -40,21 +40,10 @@ view Page() {
 }
 
 view Stage() {
-  var zoom = Zoom.new()
-
-  task show_whole_net {
-    run while @is_flying or play.hinted is not none
-    restart on @is_flying
-
-    @zoom = Zoom.new()
-  }
-
   <div class="stage">
     <Hills is_flying={@is_flying}/>
     <div class="craft" class.flying={@is_flying}>
-      <Zoomable label="View of the net" zoom={edit @zoom} fills={true} wheel_zooms={true}>
-        <Board/>
-      </Zoomable>
+      <Viewport><Board/></Viewport>
     </div>
   </div>
 }

@@ -173,3 +173,11 @@ test "a zoomed net is shown whole when it flies, and so is the next one" {
   tab.click("Next net")
   expect is_in_frame(tab, "#net .tag")
 }
+
+test "a click on a gap's dot doesn't pan a zoomed net" {
+  tab = open_tab("/")
+  zoom_in(tab, 1)
+  before = tab.bounding_box(css("#net .air"))
+  place(tab, 3, lower_half)
+  expect placed(tab) == "2 2 3 3" and tab.bounding_box(css("#net .air")) == before
+}

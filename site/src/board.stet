@@ -8,6 +8,7 @@ import ./layout { Disc, disc_of, outline_of, radius_of }
 import ./play
 import ./pointer
 import ./rigging { Mesh, Rigging, Tag }
+import ./viewport
 import ./words { whereabouts }
 
 pub view Board() {
@@ -16,6 +17,7 @@ pub view Board() {
     on.pointermove={pointer.hover(event)}
     on.pointerleave={pointer.leave()}
     on.click={pointer.click(event)}
+    on.focusin={viewport.follow_focus()}
   >
     <Drawing/>
   </div>

@@ -5,6 +5,7 @@ import ./gap { Gap }
 import ./levels { Level }
 import ./logbook { Logbook }
 import ./sound
+import ./viewport
 import ./words { News }
 
 live saved = storage.slot("logbook", Logbook {})
@@ -58,6 +59,7 @@ fn begin(next: Attempt) {
   @aimed = none
   @studied = none
   save()
+  viewport.show_all()
 }
 
 fn save() {
@@ -87,7 +89,10 @@ pub fn drop_in(gap: Gap) {
   @aimed = none
   save()
   sound.play_verdict(verdict, @game.net, number)
-  if @game.is_won() { sound.play_flight(@game.net) }
+  if @game.is_won() {
+    viewport.show_all()
+    sound.play_flight(@game.net)
+  }
 }
 
 pub fn take_back() {
@@ -107,4 +112,5 @@ pub fn hint() {
   @aimed = none
   @studied = advice.gap()
   save()
+  viewport.show_all()
 }
