@@ -138,3 +138,13 @@ test "at any zoom, a dragged balloon is only aimed at a part of the net that sho
     tab.pointer_up()
   }
 }
+
+test "a held balloon grows with the net when the wheel is turned" {
+  tab = open_tab("/")
+  tab.click(slot(6))
+  tab.hover(css("#net"))
+  tab.scroll_by(css("#net"), 0.0, -300.0)
+  wait(1s)
+  net_width = tab.bounding_box(css("#net .air")).width
+  expect tab.bounding_box(css("#carried")).width.is_near(net_width / 6.0, 1.0)
+}
