@@ -1,6 +1,6 @@
 import test_tabs { BoundingBox, BrowserTab, css, open_blank_tab, open_tab, wait }
 import ./helpers {
-  choose_level, lower_half, middle, place, placed, slot, text_of, upper_left, zoom_in,
+  choose_level, lower_half, middle, open_muted, place, placed, slot, text_of, upper_left, zoom_in,
 }
 import ./layout { disc_of }
 import ./levels { Level }
@@ -147,4 +147,19 @@ test "a held balloon grows with the net when the wheel is turned" {
   wait(1s)
   net_width = tab.bounding_box(css("#net .air")).width
   expect tab.bounding_box(css("#carried")).width.is_near(net_width / 6.0, 1.0)
+}
+
+test "a held balloon has its true size after any zoom, while the pointer rests" {
+  tab = open_muted(:cirrus)
+  tab.click(slot(111))
+  tab.hover(css("#net"))
+  var widths = List<F64>()
+  for key in ["+", "+", "-", "+", "+", "0"] {
+    tab.press_in("View of the net", key)
+    wait(1s)
+    width = tab.bounding_box(css("#net .air")).width * 21.0 / 111.0
+    expect tab.bounding_box(css("#carried")).width.is_near(width, 1.0)
+    expect widths.last() != width
+    widths.push(width)
+  }
 }
