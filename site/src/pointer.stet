@@ -1,5 +1,5 @@
 // Follows the pointer while it aims at a gap or carries a balloon.
-import page
+import page { Window }
 import ./balloon { LooseBalloon }
 import ./gap { Gap }
 import ./layout { Point, filled_gap_at, gap_at, net_radius, radius_of }
@@ -15,6 +15,16 @@ var carry: Carry? = none
 
 // The net is measured each time, since it can be zoomed.
 fn net_box() -> page.Rect? { page.rect("#net .air") }
+
+// A zoom changes the held balloon's size while the pointer rests, and may take several frames.
+task follow_zoom {
+  run while @carry is not none and play.held is not none
+
+  loop {
+    _ = await Window.next_frame()
+    if net_box() is some(box) and edit @carry is some(carry) { carry.net_width = box.width }
+  }
+}
 
 // A zoomed net reaches behind the panels, but only the part in its frame can be pointed at.
 fn in_net(position: Point) -> Point? {
