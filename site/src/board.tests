@@ -1,5 +1,5 @@
 import test_tabs { css, open_tab, wait }
-import ./helpers { choose_level, click_at, lower_half, middle, place }
+import ./helpers { choose_level, click_at, lower_half, middle, place, slot }
 
 with test_tabs
 
@@ -23,4 +23,12 @@ test "the middle gap's dashed ring is the net itself" {
   choose_level(tab, :dewfall)
   tab.focus(css("[aria-label^='Gap between 3, 6 and 7']"))
   expect tab.attribute(css(".ring.far circle:last-child"), "r") == "505.5"
+}
+
+test "the keyboard holds a balloon up to the gap that it's at" {
+  tab = open_tab("/")
+  tab.press_in(slot(6), "enter")
+  expect tab.count(css("#net text", text: "6")) == 1
+  tab.press("escape")
+  expect tab.count(css("#net text", text: "6")) == 0
 }
