@@ -16,6 +16,10 @@
 .choosing .gap { opacity: 1; }
 .gap:focus-visible { opacity: 1; stroke: #fff; stroke-width: 22; stroke-opacity: 0.5; }
 
+.offered { opacity: 0.6; pointer-events: none; }
+.offered :global(.rubber) { stroke: #fff; stroke-width: 3; }
+.offered + .gap { opacity: 0; }
+
 .placed :global(.skin) { animation: inflate 0.55s cubic-bezier(0.3, 1.5, 0.5, 1); }
 
 .beacon {

@@ -88,6 +88,7 @@ view Ring(circle: Circle, is_far: Bool = false) {
 // A pointer can click anywhere in a gap. This dot marks it, and is its button for the keyboard.
 view GapButton(gap: Gap) {
   live room = disc_of(play.rim, gap.balloon())
+  var has_focus = false
 
   fn choose_by_key(event: KeyEvent) {
     if event.repeat { return }
@@ -95,6 +96,10 @@ view GapButton(gap: Gap) {
     play.drop_in(gap)
   }
 
+  // The keyboard holds a balloon up to the gap, as a pointer does, so that it can be judged by eye.
+  if @has_focus and play.held is some(number) {
+    <g class="offered" aria-hidden="true"><BalloonOver number={number} gap={gap}/></g>
+  }
   <circle
     class="gap"
     class.hinted={play.hinted == gap}
@@ -104,8 +109,14 @@ view GapButton(gap: Gap) {
     role="button"
     tabindex="0"
     aria-label="Gap {whereabouts(play.rim, gap)}"
-    on.focus={play.aim(gap)}
-    on.blur={play.aim(none)}
+    on.focus={
+      @has_focus = true
+      play.aim(gap)
+    }
+    on.blur={
+      @has_focus = false
+      play.aim(none)
+    }
     on.click={
       event.stop_propagation()
       play.drop_in(gap)
@@ -123,10 +134,15 @@ view Beacon(gap: Gap) {
 
 // A rejected balloon shows in the gap at its true size for a moment, so that the player sees why.
 view Misfit(number: Int, gap: Gap) {
-  center = disc_of(play.rim, gap.balloon()).center
-
   <g class="misfit verdict-{gap.judge(number).name}" aria-hidden="true">
-    <Balloon number={number} disc={Disc { center, radius: radius_of(play.rim, number) }}/>
+    <BalloonOver number={number} gap={gap}/>
     <path class="refusing" d={outline_of(play.rim, gap)}/>
   </g>
+}
+
+// A balloon at its true size, over the middle of a gap that it may not fit.
+view BalloonOver(number: Int, gap: Gap) {
+  center = disc_of(play.rim, gap.balloon()).center
+
+  <Balloon number={number} disc={Disc { center, radius: radius_of(play.rim, number) }}/>
 }
