@@ -129,3 +129,12 @@ test "a dead end is still announced after a reload, and when a balloon is picked
   tab.click(slot(128))
   expect text_of(tab, "#news").starts_with("Nothing in your hand has a home now.")
 }
+
+test "the keyboard can take back an earlier balloon, and leave the later ones" {
+  tab = take_wrong_turn()
+  earlier = css("#net [aria-label^='Balloon 77 between']")
+  expect tab.count(earlier) == 1
+  tab.press_in(earlier, "enter")
+  tab.press("ctrl+z")
+  expect placed(tab) == "21 29 32 44 53 92"
+}
