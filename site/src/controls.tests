@@ -1,10 +1,11 @@
-import test_tabs { BrowserTab, css, open_tab }
+import test_tabs { BrowserTab, css, open_tab, role }
 import ./helpers {
   choose_level, click_at, fill_first_net, lower_half, lower_left, middle, open_muted, place,
-  place_between, placed, play_solution, slot, text_of, try_in, upper_left,
+  place_between, placed, play_solution, sky, slot, text_of, try_in, upper_left,
 }
 import ./layout { disc_of }
 import ./levels { Level }
+import ./words { whereabouts }
 
 with test_tabs
 
@@ -137,4 +138,24 @@ test "the keyboard can take back an earlier balloon, and leave the later ones" {
   tab.press_in(earlier, "enter")
   tab.press("ctrl+z")
   expect placed(tab) == "21 29 32 44 53 92"
+}
+
+test "choosing any balloon by key does what clicking it does, in a flying net too" {
+  set_time_limit(120s)
+  (level, moves, key) = each((Level.crossroads, 5, "enter"), (Level.first_light, 5, "space"))
+  tab = open_muted(level)
+  solution = level.game(0).solution
+  for gap in solution.filled[..moves] { try_in(tab, gap.number(), solution.rim, gap) }
+  for gap in solution.filled[..moves] {
+    center = disc_of(solution.rim, gap.balloon()).center
+    click_at(tab, (center.x, center.y))
+    clicked = text_of(tab, "#notebook, .tray")
+    click_at(tab, sky)
+    expect text_of(tab, "#notebook, .tray") != clicked
+
+    name = "Balloon {gap.number()} {whereabouts(solution.rim, gap)}"
+    expect tab.count(role(:button, name)) == 1
+    tab.press_in(name, key)
+    expect text_of(tab, "#notebook, .tray") == clicked
+  }
 }

@@ -13,6 +13,9 @@ pub const lower_left = (-250.0, 333.0)
 pub const lower_right = (250.0, 333.0)
 pub const middle = (0.0, -133.0)
 
+// This is outside every net.
+pub const sky = (480.0, -480.0)
+
 pub fn choose_level(tab: BrowserTab, level: Level) {
   tab.click("Your sky")
   tab.click(css("dialog [aria-label^='{level.title},']"))
