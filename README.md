@@ -18,7 +18,7 @@ only been tried in Chromium.
 - The first net is filled by eye. After that, pointing at a gap shows the sum that gives its number.
 - From the fourth net on, a number can fit two gaps, and only one of them opens a home for a smaller
   balloon.
-- **Take back** (Ctrl+Z) returns your latest balloon, or one that you've clicked, with any that
+- **Take back** (Ctrl+Z) returns your latest balloon, or one that you've chosen, with any that
   relied on it. **Hint** (H) marks a good move, or a balloon to take back.
 - A net earns one star for flying, one for no misfits, and one for no hints or take-backs.
 - **Your sky** opens any net. The browser keeps each net's latest game and its best stars. Once a

@@ -50,6 +50,7 @@ view Drawing() {
         <GapButton gap={gap}/>
       }
     }
+    for gap in play.game.net.filled key gap.balloon().place() { <BalloonButton gap={gap}/> }
     if play.hinted is some(gap) { <Beacon gap={gap}/> }
     if play.news is :dropped(number, gap) and gap.judge(number) != :fits {
       <Misfit number={number} gap={gap}/>
@@ -123,6 +124,27 @@ view GapButton(gap: Gap) {
     }
     on.keydown.enter.prevent={choose_by_key(event)}
     on.keydown.space.prevent={choose_by_key(event)}
+  />
+}
+
+// The keyboard's way to choose a placed balloon. A pointer goes through it, to the board.
+view BalloonButton(gap: Gap) {
+  disc = disc_of(play.rim, gap.balloon())
+
+  <circle
+    class="filled"
+    cx={disc.center.x}
+    cy={disc.center.y}
+    r={disc.radius}
+    role="button"
+    tabindex="0"
+    aria-label="Balloon {gap.number()} {whereabouts(play.rim, gap)}"
+    on.click={
+      event.stop_propagation()
+      play.study(gap)
+    }
+    on.keydown.enter.prevent={play.study(gap)}
+    on.keydown.space.prevent={play.study(gap)}
   />
 }
 

@@ -38,7 +38,7 @@ pub view Help(on.close) {
       </p>
       <p>
         <strong>"Change your mind. "</strong>
-        "Take back returns your latest balloon, or one that you've clicked. A misfit costs one "
+        "Take back returns your latest balloon, or one that you've chosen. A misfit costs one "
         "of a net's three stars, and hints or take-backs cost another."
       </p>
       <shortcuts.Sheet commands={commands}/>

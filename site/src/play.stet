@@ -18,7 +18,7 @@ pub var news = News.nothing
 // The gap under the pointer or the keyboard's focus.
 pub var aimed: Gap? = none
 
-// The gap that was last clicked or tried, which may have been filled since.
+// The gap that was last chosen or tried, which may have been filled since.
 pub var studied: Gap? = none
 
 pub live game = @attempt.game
@@ -36,7 +36,7 @@ pub live held: Int? = match @news {
   else => none
 }
 
-// Take back applies to the balloon that was clicked, or else to the latest one.
+// Take back applies to the balloon that was chosen, or else to the latest one.
 pub live retractable: Gap? = if @studied is some(gap) and @game.net.filled.has(gap) {
   gap
 } else {
