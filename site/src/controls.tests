@@ -159,3 +159,11 @@ test "choosing any balloon by key does what clicking it does, in a flying net to
     expect text_of(tab, "#notebook, .tray") == clicked
   }
 }
+
+test "Take back still follows a hint after a look at a gap" {
+  tab = take_wrong_turn()
+  tab.click("Hint")
+  tab.press_in(css("[aria-label^='Gap between 21, 29 and 32']"), "enter")
+  tab.press("ctrl+z")
+  expect placed(tab) == "21 29 32 44 53 92"
+}
