@@ -167,3 +167,20 @@ test "Take back still follows a hint after a look at a gap" {
   tab.press("ctrl+z")
   expect placed(tab) == "21 29 32 44 53 92"
 }
+
+test "Take back names a hint's balloon, until the player chooses another" {
+  set_time_limit(120s)
+  tab = take_wrong_turn()
+  tab.click("Hint")
+  net = Level.crossroads.net()
+  centers = (net.first_balloons + [net.first_gaps[3].balloon()]).map(
+    circle => disc_of(net.rim, circle).center
+  )
+  for point in centers.map(center => (center.x, center.y)) + [sky] {
+    click_at(tab, point)
+    expect tab.count(css(".beacon")) == 1 and tab.is_visible("Take back 77")
+  }
+
+  tab.press_in(css("#net [aria-label^='Balloon 44 between']"), "enter")
+  expect tab.is_visible("Take back 44")
+}
