@@ -36,8 +36,10 @@ pub live held: Int? = match @news {
   else => none
 }
 
-// Take back applies to the balloon that was chosen, or else to the latest one.
+// Take back applies to the balloon that was chosen, or that a hint marks, or else to the latest.
 pub live retractable: Gap? = if @studied is some(gap) and @game.net.filled.has(gap) {
+  gap
+} else if @news is :hinted(:take_back(gap)) {
   gap
 } else {
   @game.net.filled.last()
