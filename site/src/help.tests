@@ -1,5 +1,6 @@
-import test_tabs { open_tab }
-import ./helpers { place_between, placed, play_solution, text_of }
+import test_tabs { BrowserTab, open_tab }
+import ./helpers { place_between, placed, play_solution, slot, text_of, try_in }
+import ./levels { Level }
 
 with test_tabs
 
@@ -26,4 +27,21 @@ test "no shortcut pulls a flying net back down" {
   tab.press("ctrl+z")
   expect text_of(tab, "#stars .earned")
     == "Every balloon placed | No misfits | No hints or take-backs"
+}
+
+test "holding Space on the last gap doesn't skip the flight" {
+  tab = open_tab("/")
+  solution = Level.first_light.game(0).solution
+  for gap in solution.filled[..4] { try_in(tab, gap.number(), solution.rim, gap) }
+  tab.press_in(slot(6), "enter")
+  hold(tab, "space")
+  expect text_of(tab, ".tray h2") == "Up it goes!"
+}
+
+// `keys` is as in "ctrl+z". The last of them repeats.
+fn hold(tab: BrowserTab, keys: Str) {
+  names = keys.split('+').list()
+  for name in names { tab.key_down(name) }
+  for _ in 0..3 { tab.key_repeat(names[names.size - 1]) }
+  for name in reverse names { tab.key_up(name) }
 }
