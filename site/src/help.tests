@@ -1,4 +1,4 @@
-import test_tabs { BrowserTab, open_tab }
+import test_tabs { BrowserTab, css, open_tab }
 import ./helpers { place_between, placed, play_solution, slot, text_of, try_in }
 import ./levels { Level }
 
@@ -44,4 +44,27 @@ fn hold(tab: BrowserTab, keys: Str) {
   for name in names { tab.key_down(name) }
   for _ in 0..3 { tab.key_repeat(names[names.size - 1]) }
   for name in reverse names { tab.key_up(name) }
+}
+
+test "a key that's held does just what one press does" {
+  set_time_limit(120s)
+  (selector, keys) = each(
+    (".gap[aria-label^='Gap between 2, 2 and 3, 0°']", "space"),
+    (".gap[aria-label^='Gap between 2, 2 and 3, 0°']", "enter"),
+    ("#hand button:enabled", "space"),
+    (".controls button:first-child", "enter"),
+    (".controls button:first-child", "ctrl+z"),
+    (".controls button:first-child", "h"),
+  )
+  screens = ["pressed", "held"].map(browser => {
+    tab = open_tab("/", browser: browser)
+    solution = Level.first_light.game(0).solution
+    for gap in solution.filled[..3] { try_in(tab, gap.number(), solution.rim, gap) }
+    tab.click(slot(6))
+    tab.focus(css(selector))
+    if browser == "held" { hold(tab, keys) } else { tab.press(keys) }
+    tab.screen()
+  })
+
+  expect screens[0] == screens[1]
 }
