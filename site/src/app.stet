@@ -6,7 +6,7 @@ import ./controls { Controls }
 import ./fleet { DistantNets }
 import ./flight { Farewell }
 import ./hand { Hand }
-import ./help { run_shortcut }
+import ./help { handle_key }
 import ./masthead { Masthead }
 import ./notebook { Notebook }
 import ./play
@@ -17,7 +17,7 @@ import ./viewport { Viewport }
 live is_flying = play.game.is_won()
 
 view Page() {
-  <main class="dark" on.keydown={run_shortcut(event)}>
+  <main class="dark" on.keydown={handle_key(event)}>
     <Sheen/>
     <Sky is_flying={@is_flying}/>
     <DistantNets/>

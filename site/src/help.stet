@@ -13,8 +13,12 @@ const commands: List<Command<Shortcut>> = [
 
 var listener = shortcuts.Listener()
 
-pub fn run_shortcut(event: KeyEvent) {
+// A key that's held down acts once. Otherwise it would press whichever button got the focus next,
+// or take back every balloon.
+pub fn handle_key(event: KeyEvent) {
+  if event.repeat and event.key is " " | "Enter" { event.prevent_default() }
   shortcut = @listener.press(event, commands) else return
+  if event.repeat { return }
   match shortcut {
     :take_back => play.take_back()
     :hint => play.hint()
