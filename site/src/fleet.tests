@@ -1,5 +1,5 @@
 import test_tabs { css, open_tab }
-import ./helpers { choose_level, place_between, placed, play_solution, text_of }
+import ./helpers { choose_level, open_muted, place_between, placed, play_solution, text_of }
 
 with test_tabs
 
@@ -51,4 +51,15 @@ test "two tabs play their own games, and both flights are kept" {
   play_solution(second, :dewfall)
   first.click("Your sky")
   expect text_of(first, "#tally") == "2 of 12 nets aloft"
+}
+
+test "a tab that was left open doesn't erase what another has placed in its net" {
+  forgotten = open_muted(:crossroads)
+  other = open_tab("/")
+  place_between(other, 44, "the net, 21 and 29")
+  place_between(other, 53, "the net, 21 and 32")
+  other.close()
+  forgotten.click("Hint")
+  forgotten.reload()
+  expect placed(forgotten) == "21 29 32 44 53"
 }
