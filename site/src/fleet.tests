@@ -1,4 +1,4 @@
-import test_tabs { css, open_tab }
+import test_tabs { BrowserTab, css, open_tab }
 import ./helpers { choose_level, open_muted, place_between, placed, play_solution, text_of }
 
 with test_tabs
@@ -62,4 +62,41 @@ test "a tab that was left open doesn't erase what another has placed in its net"
   forgotten.click("Hint")
   forgotten.reload()
   expect placed(forgotten) == "21 29 32 44 53"
+}
+
+type Move = follow_hint | take_back | start_over | reload
+
+fn make(tab: BrowserTab, move: Move) {
+  match move {
+    :follow_hint => {
+      tab.press("h")
+      tab.press_in(css(".gap.hinted"), "enter")
+    }
+    :take_back => tab.press("ctrl+z")
+    :start_over => {
+      tab.click("Start over")
+      tab.click("Empty the net")
+    }
+    :reload => tab.reload()
+  }
+}
+
+test "moves that are shared between two tabs come to the same game as in one" (
+  turns: [(Bool, Move); 3],
+) {
+  set_time_limit(120s)
+  (first, second) = (open_muted(:skylark), open_tab("/"))
+  alone = open_tab("/", browser: "another")
+  alone.click("Turn sound off")
+  choose_level(alone, :skylark)
+
+  // Before each move, the other tab places a balloon that the move could lose.
+  for (is_first, move) in turns {
+    make(if is_first { second } else { first }, :follow_hint)
+    make(if is_first { first } else { second }, move)
+    make(alone, :follow_hint)
+    make(alone, move)
+    expect placed(first) == placed(alone) and placed(second) == placed(alone)
+    expect first.stored(:local, "logbook") == alone.stored(:local, "logbook")
+  }
 }
