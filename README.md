@@ -22,7 +22,8 @@ only been tried in Chromium.
   relied on it. **Hint** (H) marks a good move, or a balloon to take back.
 - A net earns one star for flying, one for no misfits, and one for no hints or take-backs.
 - **Your sky** opens any net. The browser keeps each net's latest game and its best stars. Once a
-  net has flown, **New hand** deals it another, apart from the first, which has only one.
+  net has flown, **New hand** deals it another, apart from the first, which has only one. Tabs on
+  the same net share its game.
 
 ## The rules that it keeps
 

@@ -100,3 +100,13 @@ test "moves that are shared between two tabs come to the same game as in one" (
     expect first.stored(:local, "logbook") == alone.stored(:local, "logbook")
   }
 }
+
+test "a held balloon stays held while another tab plays another net, or clears what's saved" {
+  (first, second) = (open_muted(:first_light), open_tab("/"))
+  place_between(first, 3, "the net, 2 and 2")
+  first.click("Balloon 6, 4 left")
+  choose_level(second, :dewfall)
+  make(second, :follow_hint)
+  first.store(:local, "logbook", none)
+  expect placed(first) == "2 2 3 3" and text_of(first, "#news") == "Now choose a gap for the 6."
+}

@@ -39,6 +39,6 @@ pub fn Logbook.record(edit self, attempt: Attempt) {
   @current = level
 }
 
-fn Logbook.entry(self, level: Level) -> Entry? {
+pub fn Logbook.entry(self, level: Level) -> Entry? {
   @entries.first_where(entry => entry.level == level)
 }

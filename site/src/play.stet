@@ -8,10 +8,10 @@ import ./sound
 import ./viewport
 import ./words { News }
 
-live saved = storage.slot("logbook", Logbook {})
+live saved = storage.slot("logbook", Logbook {}, on.outside_change: catch_up())
 pub live logbook = @saved.value
 
-// This doesn't follow the logbook, so another tab can't change the game in this one.
+// This doesn't follow the logbook's current net, so each tab can play a different one.
 pub var attempt = @logbook.attempt(@logbook.current)
 pub var news = News.nothing
 
@@ -56,11 +56,21 @@ pub fn start_over() { begin(Attempt(@attempt.level, @attempt.seed)) }
 pub fn deal_again() { begin(@attempt.redealt()) }
 
 fn begin(next: Attempt) {
+  show(next)
+  save()
+}
+
+// Tabs on the same net share its game, or a move in one would be saved over those made in another.
+fn catch_up() {
+  entry = @logbook.entry(@attempt.level) else return
+  if entry.latest != @attempt.saved() { show(@logbook.attempt(entry.level)) }
+}
+
+fn show(next: Attempt) {
   @attempt = next
   @news = :nothing
   @aimed = none
   @studied = none
-  save()
   viewport.show_all()
 }
 
