@@ -81,10 +81,9 @@ fn make(tab: BrowserTab, move: Move) {
   }
 }
 
-test "moves that are shared between two tabs come to the same game as in one" (
-  turns: [(Bool, Move); 3],
-) {
+test "moves that are shared between two tabs come to the same game as in one" {
   set_time_limit(120s)
+  turns = [(true, Move.all[each(0..Move.all.size)]), (false, Move.all[each(0..Move.all.size)])]
   (first, second) = (open_muted(:skylark), open_tab("/"))
   alone = open_tab("/", browser: "another")
   alone.click("Turn sound off")
