@@ -109,3 +109,13 @@ test "a held balloon stays held while another tab plays another net, or clears w
   first.store(:local, "logbook", none)
   expect placed(first) == "2 2 3 3" and text_of(first, "#news") == "Now choose a gap for the 6."
 }
+
+test "a tab that was frozen in the background catches up when it's shown" {
+  elsewhere = open_muted(:first_light)
+  frozen = open_tab("/", browser: "another")
+  frozen.hide()
+  place_between(elsewhere, 3, "the net, 2 and 2")
+  frozen.store(:local, "logbook", elsewhere.stored(:local, "logbook"), is_heard: false)
+  frozen.show()
+  expect placed(frozen) == "2 2 3 3"
+}

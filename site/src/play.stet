@@ -1,5 +1,6 @@
 // The game that's on the screen, and everything that the player can do to it.
 import storage
+import tab
 import ./attempt { Attempt }
 import ./gap { Gap }
 import ./levels { Level }
@@ -64,6 +65,13 @@ fn begin(next: Attempt) {
 fn catch_up() {
   entry = @logbook.entry(@attempt.level) else return
   if entry.latest != @attempt.saved() { show(@logbook.attempt(entry.level)) }
+}
+
+// A browser may freeze a hidden tab, which then misses what the others save.
+task catch_up_when_shown {
+  run while tab.visible
+
+  @saved.read_again()
 }
 
 fn show(next: Attempt) {
