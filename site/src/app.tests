@@ -181,3 +181,10 @@ test "a click on a gap's dot doesn't pan a zoomed net" {
   place(tab, 3, lower_half)
   expect placed(tab) == "2 2 3 3" and tab.bounding_box(css("#net .air")) == before
 }
+
+test "Next net isn't cut off on a small phone" {
+  tab = open_muted(:first_light)
+  tab.resize(320, 568)
+  play_solution(tab, :first_light)
+  expect tab.bounding_box("Next net").overlaps(tab.bounding_box(css("main")))
+}
