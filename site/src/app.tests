@@ -188,3 +188,23 @@ test "Next net isn't cut off on a small phone" {
   play_solution(tab, :first_light)
   expect tab.bounding_box("Next net").overlaps(tab.bounding_box(css("main")))
 }
+
+fn expect_whole_tray(tab: BrowserTab) {
+  for width in [280, 320, 375, 568, 700, 1200] {
+    for height in [320, 480, 568, 740] {
+      tab.resize(width, height)
+      (tray, page) = (tab.bounding_box(css(".tray")), tab.bounding_box(css("main")))
+      expect tray.y + tray.height <= page.y + page.height
+      expect tray.x + tray.width <= page.x + page.width
+    }
+  }
+}
+
+test "no window cuts off the tray, with the longest farewell or the largest hand" {
+  set_time_limit(120s)
+  tab = open_muted(:first_light)
+  play_solution(tab, :first_light)
+  expect_whole_tray(tab)
+  choose_level(tab, :high_noon)
+  expect_whole_tray(tab)
+}
