@@ -32,7 +32,7 @@ main {
 }
 
 @media (max-width: 1180px) and (orientation: portrait) {
-  main { grid-template: "header" auto "stage" minmax(16rem, 1fr) "notes" auto "hand" auto / minmax(0, 1fr); min-height: 38rem; }
+  main { grid-template: "header" auto "stage" minmax(16rem, 1fr) "notes" auto "hand" auto / minmax(0, 1fr); height: auto; min-height: 100dvh; }
   .tray { max-height: none; }
 }
 
