@@ -42,13 +42,14 @@ h2 { font-size: 1.35rem; }
 .count {
   position: absolute;
   right: -0.2rem;
-  bottom: 0.5rem;
+  bottom: 0;
   padding: 0 0.35rem;
   border-radius: 1rem;
   background: var(--cream);
   color: var(--ink);
   font-size: 0.8rem;
   font-weight: 700;
+  line-height: 1.15;
 }
 
 @keyframes bob { from { translate: 0 2px; } to { translate: 0 -2px; } }
