@@ -20,6 +20,8 @@ pub type Attempt {
   pub readonly has_missed: Bool = false,
   pub readonly has_had_help: Bool = false,
 }
+  // Only the level and the seed are saved, so they have to give this deal again.
+  claim if @level.game(@seed) returns dealt { @game.solution == dealt.solution }
   // No move changes what was dealt, or the level and the seed by which it's saved.
   claim every method { @game.solution == old @game.solution }
   claim every method { @level == old @level and @seed == old @seed }
@@ -170,4 +172,15 @@ pub fn Attempt.resumed(level: Level, saved: SavedAttempt) -> Attempt {
     has_missed: saved.has_missed,
     has_had_help: saved.has_had_help,
   }
+}
+
+// However an attempt came about, saving and resuming it loses no balloon and restores no star.
+pub proof fn saved_attempt_comes_back(before: Attempt) {
+  require before.level.game(before.seed) returns _
+  require before.saved() returns _ and Attempt.resumed(before.level, before.saved()) returns _
+
+  spec after = Attempt.resumed(before.level, before.saved())
+  claim after.game.solution == before.game.solution
+  claim after.game.net.filled == before.game.net.filled
+  claim after.has_missed == before.has_missed and after.has_had_help == before.has_had_help
 }

@@ -16,6 +16,9 @@ pub fn Logbook.flown(self) -> List<Level> { Level.all.filter(level => @stars(lev
 
 pub fn Logbook.attempt(self, level: Level) -> Attempt {
   claim result.level == level
+  claim if @entry(level) is some(entry) {
+    if Attempt.resumed(level, entry.latest) returns resumed { result == resumed }
+  }
 
   if @entry(level) is some(entry) {
     Attempt.resumed(level, entry.latest)
