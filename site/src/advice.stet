@@ -16,11 +16,17 @@ spec fn can_fill(game: Game, gap: Gap) -> Bool {
   is_open_after(game.net.first_gaps, game.net.filled, gap) and game.hand.has(gap.number())
 }
 
-// Returns none if the game is won.
+// A hint never asks for a move that can't be made.
+pub spec fn can_follow(game: Game, advice: Advice) -> Bool {
+  match advice {
+    :fill(gap) => can_fill(game, gap)
+    :take_back(gap) => game.net.filled.has(gap)
+  }
+}
+
 pub fn advise(game: Game) -> Advice? {
-  // A hint never asks for a move that can't be made.
-  claim if result is some(:fill(gap)) { can_fill(game, gap) }
-  claim if result is some(:take_back(gap)) { game.net.filled.has(gap) }
+  claim (result is none) == game.hand.is_empty()
+  claim if result is some(advice) { can_follow(game, advice) }
 
   if game.is_won() { return none }
   if winning_move(game) is some(gap) { return :fill(gap) }
@@ -32,7 +38,9 @@ pub fn advise(game: Game) -> Advice? {
     return :take_back(gap)
   }
 
-  :take_back(try filled.first_where(gap => not game.solution.filled.has(gap)))
+  stray = filled.first_where(gap => not game.solution.filled.has(gap))
+    else panic("a game that has kept to the solution can be finished")
+  :take_back(stray)
 }
 
 // Whether balloons are left, and none of them fits any open gap.

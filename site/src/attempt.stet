@@ -1,6 +1,6 @@
 // One try at a level, and how well it's going.
 import json { Json }
-import ./advice { Advice, advise }
+import ./advice { Advice, advise, can_follow }
 import ./circle { Place }
 import ./game { Game, homes, is_taken_back }
 import ./gap { Gap, Verdict, is_place_of }
@@ -79,6 +79,7 @@ pub fn Attempt.take_back(edit self, gap: Gap) {
 }
 
 pub fn Attempt.hint(edit self) -> Advice? {
+  claim if result is some(advice) { can_follow(@game, advice) } else { @game.hand.is_empty() }
   claim @game == old @game and @has_missed == old @has_missed
   claim @has_had_help == (old @has_had_help or result is not none)
 
