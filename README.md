@@ -11,10 +11,18 @@ only been tried in Chromium.
     stet prove --thorough             # proves the claims
     stet test --thorough --scripts    # runs the tests, which need Node 22.15 and Chromium
 
+## Questions for the owner
+
+- Should a hand that has been seen still earn three stars? Start over keeps the hand and restores
+  the stars, so a player can follow hints and then repeat them. It could deal a new hand instead.
+- Should the page say so when it can't read the saved logbook? It starts an empty one without a word,
+  and keeps the old text under "logbook.unread". Only a hand edit or another version can cause that.
+
 ## How to play
 
-- Drag a balloon into a gap, or choose the balloon and then the gap. Tab and Enter work too. Scroll
-  or pinch to zoom.
+- Drag a balloon into a gap, or choose the balloon and then the gap. Scroll or pinch to zoom.
+- Tab goes through the gaps, showing the held balloon in each at its true size, and then through the
+  placed balloons. Enter or Space chooses one. Holding either, or a shortcut, counts as one press.
 - The first net is filled by eye. After that, pointing at a gap shows the sum that gives its number.
 - From the fourth net on, a number can fit two gaps, and only one of them opens a home for a smaller
   balloon.
@@ -38,7 +46,7 @@ numbers too, so rounding never decides a fit.
 | A rejection is described correctly | The verdict is "too big" just when the number is below that of the balloon that fits, and "too small" just when it's above (gap.stet). The sentence for the drop begins by saying so (words.stet). A rejection changes neither the hand nor the net (attempt.stet). | The rest of that sentence, which names the sides and says to go higher or lower. The page shows the sentence for the drop that was made. |
 | Every hand can be placed | For any level and seed, dropping the balloons in the dealer's order empties the hand. That uses the page's own move, and only the slots and gaps in the lists that it offers (`flown` in attempt.stet). | Each level does deal a hand, of its stated size, with a choice that matters from the fourth on. |
 | No balloon is lost or made up | No move changes the deal. After any drops and take-backs, the hand and the net hold just the numbers that were dealt. Each balloon went into a gap that was open. A take-back returns the chosen balloon, those that relied on it, and no others (attempt.stet, game.stet, net.stet). | Which balloon the Take back button chooses, and the counts that the page shows. |
-| Help is honest | A game counts as a dead end just when balloons are left and none fits an open gap. A hint is always a move that can be made (advice.stet). | The page announces a dead end. There's a hint until the game is won, and following hints wins it. |
+| Help is honest | A game counts as a dead end just when balloons are left and none fits an open gap. A hint is always a move that can be made (advice.stet, attempt.stet). | The page announces a dead end. Following hints wins the game, and a hint only says that a hand can't be finished when that's so. |
 | Stars are earned | There's no star until the hand is empty. A misfit costs one, a hint or a take-back costs another, and no other move costs any (attempt.stet). Recording a game keeps that net's best stars, and leaves the other nets alone (logbook.stet). | The stars that the page shows. |
 | A saved game comes back | Saving an attempt and resuming it at the same level gives the same deal, with the same balloons in the same gaps and the same stars lost. Whatever was saved, the game that's resumed has no balloon that wasn't dealt, or that went into a gap that wasn't open (attempt.stet). | The page saves after every move, and opens the right entry. The trip through JSON and the browser's storage, with one tab or two. |
 
@@ -48,7 +56,8 @@ notebook's sums, the lace, dragging and the layout are only tested. No test list
 
 The proofs are about calls that return, so they don't rule out an overflow, which the levels' small
 numbers are far from. That a level's four circles can all touch is checked at run time, each time
-that its net is laid out, and is tested for all twelve.
+that its net is laid out, and is tested for all twelve. That a hint can be found until the game is won
+is checked on every call.
 
 ## The code
 
@@ -60,7 +69,7 @@ It's all in site/src, with each file's tests and styles beside it.
 | The proof that balloons don't overlap | packing |
 | Plain functions, with some claims | dealer, levels, advice, logbook, words |
 | Plain functions for drawing | layout, lace |
-| State and input | play, pointer, sound |
+| State and input | play, pointer, viewport, sound |
 | Views | app, masthead, board, hand, controls, notebook, flight, fleet, help, balloon, rigging, scenery |
 
 A saved game is a seed and a list of moves, which are played again when it's opened. If the dealer
