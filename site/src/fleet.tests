@@ -119,3 +119,17 @@ test "a tab that was frozen in the background catches up when it's shown" {
   frozen.show()
   expect placed(frozen) == "2 2 3 3"
 }
+
+test "catching up doesn't undo moves that couldn't be saved" {
+  (tab, other) = (open_muted(:first_light), open_tab("/"))
+  tab.set_storage_full(true)
+  place_between(tab, 3, "the net, 2 and 2")
+  tab.hide()
+  if each(false, true) {
+    tab.set_storage_full(false)
+    choose_level(other, :dewfall)
+  }
+
+  tab.show()
+  expect placed(tab) == "2 2 3 3"
+}
