@@ -1,5 +1,5 @@
 // Steps and questions that the page tests share.
-import test_tabs { BrowserTab, css, open_tab, wait }
+import test_tabs { BrowserTab, css, open_blank_tab, open_tab, wait }
 import ./circle { Circle }
 import ./gap { Gap }
 import ./levels { Level }
@@ -29,6 +29,13 @@ pub fn open_muted(level: Level) -> BrowserTab {
   tab
 }
 
+pub fn open_touch_screen() -> BrowserTab {
+  tab = open_blank_tab()
+  tab.add_touch_screen()
+  tab.visit("/")
+  tab
+}
+
 // Each step doubles the net's size.
 pub fn zoom_in(tab: BrowserTab, steps: Int) {
   for _ in 0..steps { tab.click("Zoom in") }
@@ -43,6 +50,16 @@ pub fn click_at(tab: BrowserTab, point: (F64, F64)) {
   tab.point_at(css("#net"), point.0, point.1)
   tab.pointer_down()
   tab.pointer_up()
+}
+
+pub fn double_click_at(tab: BrowserTab, point: (F64, F64)) {
+  tab.point_at(css("#net"), point.0, point.1)
+  tab.double_click(css("#net"))
+}
+
+pub fn tap_at(tab: BrowserTab, point: (F64, F64)) {
+  tab.finger_down(css("#net"), point.0, point.1)
+  tab.finger_up()
 }
 
 pub fn place(tab: BrowserTab, number: Int, point: (F64, F64)) {

@@ -1,6 +1,7 @@
-import test_tabs { BoundingBox, BrowserTab, css, open_blank_tab, open_tab, wait }
+import test_tabs { BoundingBox, BrowserTab, css, open_tab, wait }
 import ./helpers {
-  choose_level, lower_half, middle, open_muted, place, placed, slot, text_of, upper_left, zoom_in,
+  choose_level, double_click_at, fill_first_net, lower_half, middle, open_muted, open_touch_screen,
+  place, placed, slot, tap_at, text_of, upper_left, zoom_in,
 }
 import ./layout { disc_of }
 import ./levels { Level }
@@ -11,13 +12,6 @@ fn drag_over(tab: BrowserTab, number: Int, point: (F64, F64)) {
   tab.hover(slot(number))
   tab.pointer_down()
   tab.point_at(css("#net"), point.0, point.1)
-}
-
-fn open_touch_screen() -> BrowserTab {
-  tab = open_blank_tab()
-  tab.add_touch_screen()
-  tab.visit("/")
-  tab
 }
 
 test "a dragged balloon has its true size, and lands where it's let go" {
@@ -162,4 +156,56 @@ test "a held balloon has its true size after any zoom, while the pointer rests" 
     expect widths.last() != width
     widths.push(width)
   }
+}
+
+test "a double click or a double tap that drops a balloon doesn't zoom" {
+  set_time_limit(120s)
+  (number, balloons, left, verdict) = each(
+    (3, "2 2 3 3", 4, "3 fits exactly, and opens three new gaps."),
+    (
+      6,
+      "2 2 3",
+      5,
+      "6 is too small for the gap between the net, 2 and 2. It needs a lower number.",
+    ),
+  )
+  is_finger = each(false, true)
+  tab = if is_finger { open_touch_screen() } else { open_tab("/") }
+  before = tab.bounding_box(css("#net .air"))
+  tab.click(slot(number))
+  if is_finger {
+    for _ in 0..2 { tap_at(tab, lower_half) }
+  } else {
+    double_click_at(tab, lower_half)
+  }
+
+  wait(1s)
+  expect placed(tab) == balloons and text_of(tab, "#news") == verdict
+  expect text_of(tab, "#remaining") == "{left} to place" and tab.is_visible("Balloon 6, 4 left")
+  expect tab.bounding_box(css("#net .air")) == before
+}
+
+test "a double click that drops a balloon leaves a zoomed net where it was" {
+  tab = open_tab("/")
+  zoom_in(tab, 1)
+  tab.press_in("View of the net", "down")
+  wait(1s)
+  before = tab.bounding_box(css("#net .air"))
+  tab.click(slot(3))
+  double_click_at(tab, lower_half)
+  wait(1s)
+  expect placed(tab) == "2 2 3 3" and tab.bounding_box(css("#net .air")) == before
+}
+
+test "with nothing held, a double click zooms in, and costs nothing" {
+  tab = open_tab("/")
+  before = tab.bounding_box(css("#net .air"))
+  double_click_at(tab, lower_half)
+  wait(1s)
+  expect tab.bounding_box(css("#net .air")).width.is_near(2.0 * before.width, 0.01)
+  expect text_of(tab, "#remaining") == "5 to place"
+  tab.click("Show all")
+  wait(1s)
+  fill_first_net(tab)
+  expect tab.count(css("#stars .earned")) == 3
 }
