@@ -1,7 +1,8 @@
 import test_tabs { BoundingBox, BrowserTab, css, open_tab, wait }
 import ./helpers {
-  choose_level, double_click_at, fill_first_net, lower_half, middle, open_muted, open_touch_screen,
-  place, placed, slot, tap_at, text_of, upper_left, zoom_in,
+  choose_level, double_click_at, fill_first_net, lower_half, lower_left, lower_right, middle,
+  open_muted, open_touch_screen, place, placed, slot, tap_at, text_of, upper_left, upper_right,
+  zoom_in,
 }
 import ./layout { disc_of }
 import ./levels { Level }
@@ -208,4 +209,92 @@ test "with nothing held, a double click zooms in, and costs nothing" {
   wait(1s)
   fill_first_net(tab)
   expect tab.count(css("#stars .earned")) == 3
+}
+
+// Drops in the first net. `moves` is how many balloons are placed beforehand.
+table Drop       | moves: Int | number: Int | point: (F64, F64) | zooms: Int {
+  fit            | 0          | 3           | (-300.0, 330.0)   | 0
+  zoomed_misfit  | 0          | 6           | middle            | 1
+  misfit_on_edge | 2          | 6           | (0.0, 175.0)      | 0
+  last           | 4          | 6           | lower_right       | 0
+  zoomed_last    | 4          | 6           | (220.0, 300.0)    | 1
+}
+
+fn ready_for(drop: Drop, browser: Str, width: Int, height: Int) -> BrowserTab {
+  tab = open_tab("/", browser: browser)
+  tab.resize(width, height)
+  tab.click("Turn sound off")
+  moves = [(3, lower_half), (6, upper_left), (6, upper_right), (6, lower_left)]
+  for (number, point) in moves[..drop.moves] { place(tab, number, point) }
+  zoom_in(tab, drop.zooms)
+  tab.click(slot(drop.number))
+  tab
+}
+
+// Clicks or taps one spot of the window, whatever comes under it, with a pause after each time.
+fn press(tab: BrowserTab, point: (F64, F64), is_finger: Bool, pauses: [Duration]) {
+  net = tab.bounding_box(css("#net .air"))
+  x = net.x + net.width * (0.5 + point.0 / 1000.0)
+  y = net.y + net.width * (0.5 + point.1 / 1000.0)
+  if not is_finger { tab.point_at(css("main"), x, y) }
+  for pause in pauses {
+    if is_finger {
+      tab.finger_down(css("main"), x, y)
+      tab.finger_up()
+    } else {
+      tab.pointer_down()
+      tab.pointer_up()
+    }
+
+    wait(pause)
+  }
+}
+
+fn expect_alike(tab: BrowserTab, other: BrowserTab) {
+  expect tab.bounding_box(css("#net .air")) == other.bounding_box(css("#net .air"))
+  expect tab.screen() == other.screen()
+  expect tab.stored(:local, "logbook") == other.stored(:local, "logbook")
+  for part in [".lit", ".ring", ".misfit", "button:focus"] {
+    expect tab.count(css(part)) == other.count(css(part))
+  }
+}
+
+test "any drop leaves the same game, stars and view, whether it's clicked once or twice" {
+  set_time_limit(120s)
+  drop = Drop.all[each(0..Drop.all.size)]
+  (width, height, is_finger) = each((1280, 800, false), (390, 700, true))
+  (once, twice) = (ready_for(drop, "once", width, height), ready_for(drop, "twice", width, height))
+  before = once.stored(:local, "logbook")
+  press(once, drop.point, is_finger, [1s])
+  press(twice, drop.point, is_finger, [300ms, 700ms])
+  expect once.stored(:local, "logbook") != before
+  expect_alike(once, twice)
+}
+
+test "a drop doesn't zoom when it closely follows another click in its gap" {
+  is_finger = each(false, true)
+  tab = open_tab("/")
+  before = tab.bounding_box(css("#net .air"))
+  press(tab, lower_left, is_finger, [100ms])
+  tab.press("h")
+  press(tab, lower_left, is_finger, [1s])
+  expect placed(tab) == "2 2 3 3" and tab.bounding_box(css("#net .air")) == before
+}
+
+test "after a drop, the view can still be changed in every way" {
+  set_time_limit(120s)
+  way = each("double click", "button", "pan")
+  tab = ready_for(:zoomed_misfit, "tab", 1280, 800)
+  before = tab.bounding_box(css("#net .air"))
+  press(tab, middle, false, [if way == "double click" { 1s } else { 100ms }])
+  if way == "double click" { double_click_at(tab, middle) }
+  if way == "button" { tab.double_click("Zoom in") }
+  if way == "pan" {
+    tab.pointer_down()
+    tab.point_at(css("#net"), 0.0, 0.0)
+    tab.pointer_up()
+  }
+
+  wait(1s)
+  expect tab.bounding_box(css("#net .air")) != before
 }
