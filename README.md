@@ -21,6 +21,8 @@ only been tried in Chromium.
 ## How to play
 
 - Drag a balloon into a gap, or choose the balloon and then the gap. Scroll or pinch to zoom.
+- A double click or double tap zooms too, unless it drops a balloon. Then it's that one drop and
+  nothing more.
 - Tab goes through the gaps, showing the held balloon in each at its true size, and then through the
   placed balloons. Enter or Space chooses one. Holding either, or a shortcut, counts as one press.
 - The first net is filled by eye. After that, pointing at a gap shows the sum that gives its number.
@@ -69,7 +71,7 @@ It's all in site/src, with each file's tests and styles beside it.
 | The proof that balloons don't overlap | packing |
 | Plain functions, with some claims | dealer, levels, advice, logbook, words |
 | Plain functions for drawing | layout, lace |
-| State and input | play, pointer, viewport, sound |
+| State and input | play, pointer, echo, viewport, sound |
 | Views | app, masthead, board, hand, controls, notebook, flight, fleet, help, balloon, rigging, scenery |
 
 A saved game is a seed and a list of moves, which are played again when it's opened. If the dealer

@@ -3,6 +3,7 @@ import widgets/tooltips
 import ./balloon { Sheen }
 import ./board { Board }
 import ./controls { Controls }
+import ./echo
 import ./fleet { DistantNets }
 import ./flight { Farewell }
 import ./hand { Hand }
@@ -17,7 +18,13 @@ import ./viewport { Viewport }
 live is_flying = play.game.is_won()
 
 view Page() {
-  <main class="dark" on.keydown={handle_key(event)}>
+  <main
+    class="dark"
+    on.keydown={handle_key(event)}
+    on.pointerdown={echo.press()}
+    on.mousedown={echo.mouse_down(event)}
+    on.pointerup={echo.lift(event)}
+  >
     <Sheen/>
     <Sky is_flying={@is_flying}/>
     <DistantNets/>

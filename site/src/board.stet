@@ -120,7 +120,7 @@ view GapButton(gap: Gap) {
     }
     on.click={
       event.stop_propagation()
-      play.drop_in(gap)
+      pointer.click_gap(event, gap)
     }
     on.keydown.enter.prevent={choose_by_key(event)}
     on.keydown.space.prevent={choose_by_key(event)}

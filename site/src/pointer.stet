@@ -1,6 +1,7 @@
 // Follows the pointer while it aims at a gap or carries a balloon.
 import page { Window }
 import ./balloon { LooseBalloon }
+import ./echo { is_echo }
 import ./gap { Gap }
 import ./layout { Point, filled_gap_at, gap_at, net_radius, radius_of }
 import ./play
@@ -67,9 +68,17 @@ pub fn click(event: PointerEvent) {
 
   // The edge of a balloon counts as part of the gap beside it, but only for a drop.
   if gap_under(position_of(event)) is some(gap) and (filled is none or play.held is not none) {
-    play.drop_in(gap)
-  } else {
+    click_gap(event, gap)
+  } else if not is_echo(event) {
     play.study(filled)
+  }
+}
+
+pub fn click_gap(event: PointerEvent, gap: Gap) {
+  if play.held is not none {
+    echo.drop_in(gap, event)
+  } else if not is_echo(event) {
+    play.study(gap)
   }
 }
 

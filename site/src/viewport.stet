@@ -2,13 +2,15 @@
 import page
 import extra/zoomable { Zoom, Zoomable }
 
-var zoom = Zoom.new()
+pub var zoom = Zoom.new()
 
 pub view Viewport(children: view()) {
   <Zoomable label="View of the net" zoom={edit @zoom} fills={true} wheel_zooms={true}>
     children()
   </Zoomable>
 }
+
+pub fn show(part: Zoom) { @zoom = part }
 
 pub fn show_all() { @zoom = Zoom.new() }
 
