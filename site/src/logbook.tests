@@ -1,5 +1,5 @@
-import test_tabs { open_blank_tab, open_tab }
-import ./helpers { choose_level, place_between, placed, play_solution, text_of }
+import test_tabs { BrowserTab, css, open_blank_tab, open_tab, wait }
+import ./helpers { choose_level, place_between, placed, play_solution, slot, text_of }
 
 test "a reload keeps the net, the hand and any star that was lost" with test_tabs {
   tab = open_tab("/")
@@ -56,4 +56,36 @@ test "New hand deals different balloons, which outlast a reload" with test_tabs 
   expect second_hand != first_hand and placed(tab) == "3 6 7"
   tab.reload()
   expect text_of(tab, "#hand") == second_hand
+}
+
+const notice = "Your saved games couldn't be read, so your sky starts empty."
+
+fn open_with(saved: Str?) -> BrowserTab {
+  tab = open_blank_tab()
+  tab.store(:local, "logbook", saved)
+  tab.visit("/")
+  tab
+}
+
+test "an unreadable logbook is announced until a game is saved, and is kept aside" with test_tabs {
+  tab = open_with("oops")
+  expect placed(tab) == "2 2 3" and tab.is_visible(notice)
+  tab.click(slot(3))
+  tab.click("Turn sound off")
+  wait(1h)
+  expect tab.is_visible(notice)
+  tab.press_in(css("[aria-label^='Gap between the net, 2 and 2,']"), "enter")
+  expect not tab.is_visible(notice) and tab.stored(:local, "logbook.unread") == "oops"
+  tab.reload()
+  expect placed(tab) == "2 2 3 3" and not tab.is_visible(notice)
+}
+
+test "a first visit has no notice, and nor has storage that was cleared" with test_tabs {
+  tab = open_with(none)
+  expect not tab.is_visible(notice)
+  tab.click("Hint")
+  tab.store(:local, "logbook", none)
+  expect not tab.is_visible(notice)
+  tab.reload()
+  expect not tab.is_visible(notice)
 }
