@@ -89,3 +89,69 @@ test "a first visit has no notice, and nor has storage that was cleared" with te
   tab.reload()
   expect not tab.is_visible(notice)
 }
+
+// This is what the page saves once First Light has flown, and Dewfall has a balloon and a misfit.
+const two_games =
+  `{"current":"dewfall","entries":[{"level":"first_light","stars":3,"latest":{"seed":0,`
+    + `"placed":[[6,-3,-4],[6,3,-4],[3,0,2],[6,-3,4],[6,3,4]],"has_missed":false,`
+    + `"has_had_help":false}},{"level":"dewfall","stars":0,"latest":{"seed":0,`
+    + `"placed":[[7,2,-2]],"has_missed":true,"has_had_help":false}}]}`
+
+test "a logbook comes back with its hand, its balloons and its stars" with test_tabs {
+  tab = open_with(two_games)
+  expect not tab.is_visible(notice)
+  expect placed(tab) == "3 6 7 7" and text_of(tab, "#hand text") == "7 | 10 | 15 | 19 | 22"
+  tab.click("Your sky")
+  expect tab.is_visible("First Light, 3 stars")
+}
+
+// A tab doesn't hear of a write while it's frozen, or of one that's made in its own console.
+type Discovery = on_opening | from_another_tab | on_being_shown | on_saving
+
+test "however and whenever the logbook is spoiled, the page says so until its next save"
+    with test_tabs {
+  set_time_limit(120s)
+  spoiled: Text = each(
+    "",
+    "null",
+    `{}`,
+    `{"entries":null}`,
+    two_games.first_bytes(150),
+    two_games.replace("dewfall", "dusk"),
+    two_games.replace("entries", "games"),
+  )
+  discovery = Discovery.all[each(0..Discovery.all.size)]
+  tab = open_with(two_games)
+  expect tab.count(css("#distant svg")) == 1
+  if discovery == :on_being_shown { tab.hide() }
+  tab.store(:local, "logbook", spoiled, is_heard: discovery == :from_another_tab)
+  match discovery {
+    :on_opening => tab.reload()
+    :from_another_tab => {}
+    :on_being_shown => tab.show()
+    :on_saving => tab.press("h")
+  }
+
+  expect tab.count(css("#distant svg")) == 0 and tab.is_visible(notice)
+  tab.set_storage_full(true)
+  choose_level(tab, :skylark)
+  expect tab.is_visible(notice)
+  tab.set_storage_full(false)
+  tab.press("h")
+  expect not tab.is_visible(notice) and tab.stored(:local, "logbook.unread") == spoiled
+}
+
+test "the notice is in view in any window, wherever the page is scrolled" with test_tabs {
+  set_time_limit(120s)
+  tab = open_with("oops")
+  for (width, height) in [(320, 480), (360, 640), (568, 320), (820, 1180), (1366, 768)] {
+    tab.resize(width, height)
+    for end in ["Your sky", "Start over"] {
+      tab.focus(end)
+      box = tab.bounding_box(css("p", text: notice))
+      expect 0.0 <= box.x and box.x + box.width <= F64(width)
+      expect 0.0 <= box.y and box.y + box.height <= F64(height)
+      expect not box.overlaps(tab.bounding_box(css("#net .air")))
+    }
+  }
+}
