@@ -12,6 +12,7 @@ main {
 .tray { grid-area: hand; align-self: center; max-height: calc(100% - 0.8rem); margin-right: 1.5rem; overflow: hidden auto; --slot: 4rem; }
 .tray.crowded { --slot: 3.2rem; }
 .notes { grid-area: notes; margin: 1.5rem 0 0 1.5rem; }
+#notice { margin: 0 0 0.75rem; padding: 0.75rem 1.1rem; border-radius: 1.25rem; background: var(--gold); color: var(--ink); }
 #news { min-height: 3lh; text-align: center; text-wrap: balance; }
 
 .tray:focus { outline: none; }
@@ -28,6 +29,7 @@ main {
   main { grid-template: "stage header" auto "stage notes" auto "stage hand" minmax(0, 1fr) / minmax(0, 1fr) 23rem; }
   .notes { margin: 0 0.5rem; }
   .tray { align-self: start; margin: 0.4rem 0.5rem; padding: 0.6rem; gap: 0.3rem; --slot: 3.4rem; }
+  #notice { margin-bottom: 0.25rem; padding: 0.25rem 0.75rem; font-size: 0.85rem; line-height: 1.2; text-align: center; text-wrap: balance; }
   #news { font-size: 0.875rem; line-height: 1.3; min-height: 2lh; }
 }
 

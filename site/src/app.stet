@@ -39,7 +39,14 @@ view Page() {
       }
     </section>
     <Stage key={play.attempt.level}/>
-    <div class="notes"><Notebook/></div>
+    <div class="notes">
+      if play.has_lost_games {
+        <p id="notice" role="alert">
+          "Your saved games couldn't be read, so your sky starts empty."
+        </p>
+      }
+      <Notebook/>
+    </div>
     <CarriedBalloon/>
     <dialog.ConfirmDialog/>
     <tooltips.Tooltips/>

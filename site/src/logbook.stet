@@ -10,6 +10,15 @@ pub Logbook is Json
 pub data Entry { level: Level, stars: Int, latest: SavedAttempt }
 pub Entry is Json
 
+// Logbook's fields have defaults, so any JSON object would otherwise pass for an empty one.
+data Listing { entries: List<Entry> }
+Listing is Json
+
+pub fn read_logbook(text: Str) -> Logbook? {
+  _ = try json.try_decode<Listing>(text)
+  json.try_decode<Logbook>(text)
+}
+
 pub fn Logbook.stars(self, level: Level) -> Int { @entry(level)?.stars else 0 }
 
 pub fn Logbook.flown(self) -> List<Level> { Level.all.filter(level => @stars(level) > 0) }

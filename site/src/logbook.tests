@@ -105,40 +105,53 @@ test "a logbook comes back with its hand, its balloons and its stars" with test_
   expect tab.is_visible("First Light, 3 stars")
 }
 
-// A tab doesn't hear of a write while it's frozen, or of one that's made in its own console.
-type Discovery = on_opening | from_another_tab | on_being_shown | on_saving
+const spoiled_logbooks: List<Text> = [
+  "",
+  "null",
+  `{}`,
+  `{"entries":null}`,
+  two_games.first_bytes(150),
+  two_games.replace("dewfall", "dusk"),
+  two_games.replace("entries", "games"),
+]
 
-test "however and whenever the logbook is spoiled, the page says so until its next save"
-    with test_tabs {
+test "however the logbook is spoiled, the page says so until a save succeeds" with test_tabs {
   set_time_limit(120s)
-  spoiled: Text = each(
-    "",
-    "null",
-    `{}`,
-    `{"entries":null}`,
-    two_games.first_bytes(150),
-    two_games.replace("dewfall", "dusk"),
-    two_games.replace("entries", "games"),
-  )
-  discovery = Discovery.all[each(0..Discovery.all.size)]
-  tab = open_with(two_games)
-  expect tab.count(css("#distant svg")) == 1
-  if discovery == :on_being_shown { tab.hide() }
-  tab.store(:local, "logbook", spoiled, is_heard: discovery == :from_another_tab)
-  match discovery {
-    :on_opening => tab.reload()
-    :from_another_tab => {}
-    :on_being_shown => tab.show()
-    :on_saving => tab.press("h")
-  }
-
+  spoiled = spoiled_logbooks[each(0..spoiled_logbooks.size)]
+  tab = open_with(none)
+  tab.click("Turn sound off")
+  tab.store(:local, "logbook", spoiled)
+  expect tab.is_visible(notice)
+  tab.reload()
   expect tab.count(css("#distant svg")) == 0 and tab.is_visible(notice)
   tab.set_storage_full(true)
-  choose_level(tab, :skylark)
-  expect tab.is_visible(notice)
+  for _ in 0..2 {
+    tab.press("h")
+    expect tab.is_visible(notice)
+  }
+
   tab.set_storage_full(false)
   tab.press("h")
   expect not tab.is_visible(notice) and tab.stored(:local, "logbook.unread") == spoiled
+}
+
+// A tab doesn't hear of a write while it's frozen, or of one that's made in its own console.
+type Discovery = from_another_tab | on_being_shown | on_saving
+
+test "a tab that's open when the logbook is spoiled keeps its games, and saves them"
+    with test_tabs {
+  set_time_limit(120s)
+  spoiled = spoiled_logbooks[each(0..spoiled_logbooks.size)]
+  discovery = Discovery.all[each(0..Discovery.all.size)]
+  tab = open_with(two_games)
+  if discovery == :on_being_shown { tab.hide() }
+  tab.store(:local, "logbook", spoiled, is_heard: discovery == :from_another_tab)
+  if discovery == :on_being_shown { tab.show() }
+  expect tab.count(css("#distant svg")) == 1 and not tab.is_visible(notice)
+  tab.press("h")
+  tab.reload()
+  expect tab.count(css("#distant svg")) == 1 and placed(tab) == "3 6 7 7"
+  expect tab.stored(:local, "logbook.unread") == spoiled
 }
 
 test "the notice is in view in any window, wherever the page is scrolled" with test_tabs {

@@ -4,13 +4,18 @@ import tab
 import ./attempt { Attempt }
 import ./gap { Gap }
 import ./levels { Level }
-import ./logbook { Logbook }
+import ./logbook { Logbook, read_logbook }
 import ./sound
 import ./viewport
 import ./words { News }
 
-live saved = storage.slot("logbook", Logbook {}, on.outside_change: catch_up())
+live saved = storage.slot("logbook", Logbook {}, from_text: read_logbook, on.outside_change: catch_up())
 pub live logbook = @saved.value
+
+// A tab that has read or saved its games keeps them, even if what's saved is spoiled afterward. A
+// save that fails leaves a value in the slot too, which is no reason to stop saying so.
+var has_failed_to_replace = false
+pub live has_lost_games = @saved.is_unreadable and (@saved.found is none or @has_failed_to_replace)
 
 // This doesn't follow the logbook's current net, so each tab can play a different one.
 pub var attempt = @logbook.attempt(@logbook.current)
@@ -84,7 +89,9 @@ fn show(next: Attempt) {
 
 fn save() {
   latest = @attempt
+  is_replacing = @has_lost_games
   @saved.change(it => it.record(latest))
+  @has_failed_to_replace = is_replacing and @saved.has_failed
 }
 
 // Picking the balloon that a hint has named leaves the hint showing.
