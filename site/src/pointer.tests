@@ -298,3 +298,12 @@ test "after a drop, the view can still be changed in every way" {
   wait(1s)
   expect tab.bounding_box(css("#net .air")) != before
 }
+
+test "a double click that zooms out doesn't drop the balloon in a gap that it uncovers" {
+  tab = open_muted(:first_light)
+  tab.set_reduced_motion(true)
+  zoom_in(tab, 3)
+  tab.click(slot(3))
+  press(tab, (33.0, 37.0), false, [100ms, 1s])
+  expect text_of(tab, "#news") == "Now choose a gap for the 3."
+}
