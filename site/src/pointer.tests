@@ -307,3 +307,20 @@ test "a double click that zooms out doesn't drop the balloon in a gap that it un
   press(tab, (33.0, 37.0), false, [100ms, 1s])
   expect text_of(tab, "#news") == "Now choose a gap for the 3."
 }
+
+test "at any zoom, a double click on a balloon only zooms, though another is held" {
+  set_time_limit(120s)
+  is_finger = each(false, true)
+  tab = open_muted(:first_light)
+  tab.set_reduced_motion(each(false, true))
+  tab.set_frame_rate(10)
+  tab.click(slot(3))
+  for steps in 0..=3 {
+    tab.press_in("View of the net", "0")
+    zoom_in(tab, steps)
+    before = tab.bounding_box(css("#net .air"))
+    press(tab, (-35.0, 30.0), is_finger, [100ms, 1s])
+    expect text_of(tab, "#news") == "Now choose a gap for the 3."
+    expect tab.bounding_box(css("#net .air")).width != before.width
+  }
+}
