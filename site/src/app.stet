@@ -21,7 +21,7 @@ view Page() {
   <main
     class="dark"
     on.keydown={handle_key(event)}
-    on.pointerdown={echo.press()}
+    on.pointerdown={pointer.begin_press(event)}
     on.mousedown={echo.mouse_down(event)}
     on.pointerup={echo.lift(event)}
   >

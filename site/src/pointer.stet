@@ -14,6 +14,9 @@ data Carry { center: Point, net_width: F64 }
 
 var carry: Carry? = none
 
+// Where in the net the latest press began. By the time of its click, the frame may have zoomed.
+var pressed: Point? = none
+
 // The net is measured each time, since it can be zoomed.
 fn net_box() -> page.Rect? { page.rect("#net .air") }
 
@@ -41,10 +44,12 @@ fn in_net(position: Point) -> Point? {
   }
 }
 
-fn gap_under(position: Point) -> Gap? {
+fn playable_gap_at(point: Point) -> Gap? {
   if play.game.is_won() { return none }
-  gap_at(play.game.net, try in_net(position))
+  gap_at(play.game.net, point)
 }
+
+fn gap_under(position: Point) -> Gap? { playable_gap_at(try in_net(position)) }
 
 fn position_of(event: PointerEvent) -> Point { Point { x: event.client_x, y: event.client_y } }
 
@@ -62,12 +67,17 @@ pub fn leave() {
   play.aim(none)
 }
 
+pub fn begin_press(event: PointerEvent) {
+  @pressed = in_net(position_of(event))
+  echo.press()
+}
+
 pub fn click(event: PointerEvent) {
-  point = in_net(position_of(event)) else return
+  point = @pressed else return
   filled = filled_gap_at(play.game.net, point)
 
   // The edge of a balloon counts as part of the gap beside it, but only for a drop.
-  if gap_under(position_of(event)) is some(gap) and (filled is none or play.held is not none) {
+  if playable_gap_at(point) is some(gap) and (filled is none or play.held is not none) {
     click_gap(event, gap)
   } else if not is_echo(event) {
     play.study(filled)
