@@ -50,3 +50,12 @@ test "at every gap, the keyboard sees the held balloon at the size that a mouse 
     expect offered.overlaps(tab.bounding_box(css(".gap:focus")))
   }
 }
+
+// A page test can't read pixels, so this checks the paint.
+test "the net's air is solid, so the only dots inside the rim are the gaps'" {
+  tab = open_muted(:high_noon)
+  expect tab.attribute(css("#net .air"), "fill") == "url(#air)"
+  expect tab.count(css("#air stop")) > 0
+  expect tab.count(css("#air [stop-opacity], .air[opacity], .air[fill-opacity]")) == 0
+  expect tab.count(css(".gap")) == 4
+}

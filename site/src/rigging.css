@@ -1,4 +1,3 @@
-.air { fill: rgb(24 18 66 / 0.5); }
 .cords { fill: none; stroke: var(--rope); stroke-width: 1.4; stroke-opacity: 0.2; }
 .lines { fill: none; stroke: #d3a874; stroke-width: 4; }
 .hoop { fill: none; stroke: var(--rope); stroke-width: 11; }

@@ -4,7 +4,13 @@ import ./words { signed }
 
 // The cords curve like a globe's lines of longitude, which makes the net look round.
 pub view Mesh() {
-  <circle class="air" r={net_radius}/>
+  // The air is solid, since a star that showed through would look like a gap's dot.
+  <linearGradient id="air" x2="0" y2="1">
+    <stop offset="0" stop-color="#1b1948"/>
+    <stop offset="0.55" stop-color="#3a295f"/>
+    <stop offset="1" stop-color="#744668"/>
+  </linearGradient>
+  <circle class="air" r={net_radius} fill="url(#air)"/>
   for angle in [45, -45] {
     <g class="cords" transform="rotate({angle})">
       <path d="M0 {-net_radius} V{net_radius}"/>
