@@ -34,6 +34,8 @@ only been tried in Chromium.
 - **Your sky** opens any net. The browser keeps each net's latest game and its best stars. Once a
   net has flown, **New hand** deals it another, apart from the first, which has only one. Tabs on
   the same net share its game.
+- At 360 by 640, every net is at least 270 pixels wide while it's played, and is in view with the
+  sum, the hand and the verdict. The buttons below them may need a scroll.
 - If the saved games can't be read, the sky starts empty, and the page says so until a game has next
   been saved. That save keeps the old text under "logbook.unread". A tab that has already read the
   games keeps them instead, and saves them again at its next move.

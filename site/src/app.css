@@ -34,10 +34,17 @@ main {
 }
 
 @media (max-width: 1180px) and (orientation: portrait) {
-  main { grid-template: "header" auto "stage" minmax(16rem, 1fr) "notes" auto "hand" auto / minmax(0, 1fr); height: auto; min-height: 100dvh; }
+  main { grid-template: "header" auto "stage" minmax(var(--least-stage, 16rem), 1fr) "notes" auto "hand" auto / minmax(0, 1fr); height: auto; min-height: 100dvh; }
   .tray { max-height: none; }
 }
 
 @media (max-width: 600px), (max-height: 560px) {
   .tray.crowded { --slot: 2.7rem; }
+}
+
+/* On a short phone the net comes first, and the buttons below the verdict may need a scroll. A stage
+   of 21.1rem makes the rim 272 pixels wide, and these slots put twelve balloons in two rows. */
+@media (max-width: 600px) and (max-height: 740px) and (orientation: portrait) {
+  main:not(:has(.craft.flying)) { --least-stage: clamp(16rem, 100dvh - 18.9rem, 21.1rem); }
+  .tray { margin-block: 0.2rem; padding-block: 0.25rem 0.4rem; gap: 0.2rem; --slot: 3.15rem; }
 }

@@ -1,8 +1,9 @@
 import test_tabs { BrowserTab, css, open_tab, wait }
 import ./helpers {
-  choose_level, click_at, fill_first_net, lower_half, middle, open_muted, place, place_between,
-  placed, play_solution, slot, text_of, upper_left, zoom_in,
+  choose_level, click_at, fill_first_net, lower_half, middle, open_muted, open_touch_screen, place,
+  place_between, placed, play_solution, slot, text_of, try_in, upper_left, zoom_in,
 }
+import ./levels { Level }
 
 with test_tabs
 
@@ -81,9 +82,11 @@ test "the largest hand fits the window, beside or below a centered net" {
   tab.resize(width, height)
   choose_level(tab, :high_noon)
   (net, stage) = (tab.bounding_box(css("#net .air")), tab.bounding_box(css(".stage")))
-  last_button = tab.bounding_box("Start over")
+
+  // A short phone may have to scroll to the buttons.
+  last = tab.bounding_box(if height == 640 { css("#news") } else { "Start over" })
   expect not tab.overflows_horizontally(css("html"))
-  expect last_button.y + last_button.height <= F64(height)
+  expect last.y + last.height <= F64(height)
   expect net.width >= 200
   expect (2 * net.x + net.width - 2 * stage.x - stage.width).abs() <= 2
 }
@@ -207,4 +210,52 @@ test "no window cuts off the tray, with the longest farewell or the largest hand
   expect_whole_tray(tab)
   choose_level(tab, :high_noon)
   expect_whole_tray(tab)
+}
+
+fn open_short_phone(level: Level) -> BrowserTab {
+  tab = open_touch_screen()
+  tab.resize(360, 640)
+  tab.click("Turn sound off")
+  choose_level(tab, level)
+  tab
+}
+
+fn expect_all_in_view(tab: BrowserTab) {
+  expect tab.bounding_box(css("main")).y == 0.0
+  (rim, frame) = (tab.bounding_box(css("#net .hoop")), tab.bounding_box("View of the net"))
+  expect tab.bounding_box(css("#net .air")).width >= 270.0
+  expect frame.y <= rim.y and rim.y + rim.height <= frame.y + frame.height
+  for box in tab.bounding_boxes(css("#net .hoop, #notebook, .slot, #news")) {
+    expect 0.0 <= box.x and box.x + box.width <= 360.0
+    expect 0.0 <= box.y and box.y + box.height <= 640.0
+    expect box == rim or not box.overlaps(frame)
+  }
+
+  expect tab.bounding_boxes(css(".slot")).all(box => box.width >= 43.0 and box.height >= 48.0)
+}
+
+test "a short phone shows High Noon's rim, sum, twenty numbers and verdict together" {
+  tab = open_short_phone(:high_noon)
+  place(tab, 188, (-200.0, -300.0))
+  expect text_of(tab, "#news")
+    == "188 is too small for the gap between the net, 12 and 17. It needs a lower number."
+  expect text_of(tab, ".working p") == "2 × (−7 + 12 + 17) − 20 | = 44 − 20 = ?"
+  expect tab.texts(css("#hand text")).size == 20
+  expect_all_in_view(tab)
+}
+
+test "on a short phone, every net is large and in view with its hand, which keeps its places" {
+  set_time_limit(120s)
+  level = Level.all[each(0..Level.all.size)]
+  tab = open_short_phone(level)
+  expect_all_in_view(tab)
+  slots = tab.bounding_boxes(css(".slot"))
+  game = level.game(0)
+  gap = game.solution.filled[0]
+  misfit = game.hand.first_where(number => number != gap.number()) else panic("hands are mixed")
+  for number in [misfit, gap.number()] {
+    try_in(tab, number, game.net.rim, gap)
+    expect_all_in_view(tab)
+    expect tab.bounding_boxes(css(".slot")) == slots
+  }
 }

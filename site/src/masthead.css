@@ -10,3 +10,10 @@ h1 { font-size: 2.5rem; line-height: 1.05; color: var(--cream); }
   #level { margin: 0; font-size: 0.85rem; }
   .caption { display: none; }
 }
+
+/* A line that wrapped here would push the verdict out of view. */
+@media (max-width: 600px) and (max-height: 740px) and (orientation: portrait) {
+  header { padding-block: 0.2rem 0; }
+  h1 { font-size: min(1.3rem, 4.8vw); }
+  #level { font-size: min(0.85rem, 3.5vw); }
+}

@@ -27,3 +27,8 @@ h2 { font-size: 1.35rem; }
   .working { display: flex; align-items: center; justify-content: center; gap: 0.3rem; font-size: min(0.85rem, 3.3vw); }
   .term { min-width: 2.5em; font-size: 0.9em; line-height: calc(2.5em - 4px); }
 }
+
+/* There's only room for two lines here. */
+@media (max-width: 600px) and (max-height: 740px) and (orientation: portrait) {
+  #notebook { height: 2.5rem; font-size: min(0.85rem, 3.6vw); }
+}
