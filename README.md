@@ -22,7 +22,7 @@ only been tried in Chromium.
 
 - Drag a balloon into a gap, or choose the balloon and then the gap. Scroll or pinch to zoom.
 - A double click or double tap zooms too, unless it drops a balloon. Then it's that one drop and
-  nothing more.
+  nothing more. A zoomed net is framed in rope, and a drop only lands in a part of it that shows.
 - Tab goes through the gaps, showing the held balloon in each at its true size, and then through the
   placed balloons. Enter or Space chooses one. Holding either, or a shortcut, counts as one press.
 - The first net is filled by eye. After that, pointing at a gap shows the sum that gives its number.

@@ -18,7 +18,7 @@ main {
 .tray:focus { outline: none; }
 
 /* The net pulls away first, and then the view catches up with it while the ground falls away. */
-.craft { height: 100%; container-type: size; }
+.craft { height: 100%; }
 .flying :global(.zoomable-frame) { animation: rise 6s 1.6s ease-in-out forwards, sway 9s 7.6s ease-in-out infinite; }
 
 @keyframes rise { 50% { translate: 0 -15%; scale: 0.74; } to { translate: 0 -2%; scale: 0.9; } }
@@ -43,8 +43,8 @@ main {
 }
 
 /* On a short phone the net comes first, and the buttons below the verdict may need a scroll. A stage
-   of 21.1rem makes the rim 272 pixels wide, and these slots put twelve balloons in two rows. */
+   of 21.6rem makes the rim 272 pixels wide, and these slots put twelve balloons in two rows. */
 @media (max-width: 600px) and (max-height: 740px) and (orientation: portrait) {
-  main:not(:has(.craft.flying)) { --least-stage: clamp(16rem, 100dvh - 18.9rem, 21.1rem); }
+  main:not(:has(.craft.flying)) { --least-stage: clamp(16rem, 150dvh - 38.4rem, 21.6rem); }
   .tray { margin-block: 0.2rem; padding-block: 0.25rem 0.4rem; gap: 0.2rem; --slot: 3.15rem; }
 }

@@ -30,11 +30,15 @@ task follow_zoom {
   }
 }
 
-// A zoomed net reaches behind the panels, but only the part in its frame can be pointed at.
+fn is_over(selector: Str, position: Point) -> Bool {
+  box = page.rect(selector) else return false
+  box.x <= position.x < box.x + box.width and box.y <= position.y < box.y + box.height
+}
+
+// A zoomed net reaches behind the panels and the zoom buttons, but only what shows can be pointed at.
 fn in_net(position: Point) -> Point? {
-  frame = try page.rect(".zoomable-frame")
-  if not (frame.x <= position.x < frame.x + frame.width) { return none }
-  if not (frame.y <= position.y < frame.y + frame.height) { return none }
+  if not is_over(".zoomable-frame", position) { return none }
+  if is_over(".zoomable-buttons", position) { return none }
 
   box = try net_box()
   scale = 2.0 * net_radius / box.width

@@ -5,9 +5,11 @@ import extra/zoomable { Zoom, Zoomable }
 pub var zoom = Zoom.new()
 
 pub view Viewport(children: view()) {
-  <Zoomable label="View of the net" zoom={edit @zoom} fills={true} wheel_zooms={true}>
-    children()
-  </Zoomable>
+  <div class="viewport" class.zoomed={@zoom.scale > 1.0}>
+    <Zoomable label="View of the net" zoom={edit @zoom} fills={true} wheel_zooms={true}>
+      children()
+    </Zoomable>
+  </div>
 }
 
 pub fn show(part: Zoom) { @zoom = part }
