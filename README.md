@@ -11,13 +11,6 @@ only been tried in Chromium.
     stet prove --thorough             # proves the claims
     stet test --thorough --scripts    # runs the tests, which need Node 22.15 and Chromium
 
-## Questions for the owner
-
-- Should a hand that has been seen still earn three stars? Start over keeps the hand and restores
-  the stars, so a player can follow hints and then repeat them. It could deal a new hand instead.
-- Should the page say so when it can't read the saved logbook? It starts an empty one without a word,
-  and keeps the old text under "logbook.unread". Only a hand edit or another version can cause that.
-
 ## How to play
 
 - Drag a balloon into a gap, or choose the balloon and then the gap. Scroll or pinch to zoom.
@@ -31,9 +24,11 @@ only been tried in Chromium.
 - **Take back** (Ctrl+Z) returns your latest balloon, or one that you've chosen, with any that
   relied on it. **Hint** (H) marks a good move, or a balloon to take back.
 - A net earns one star for flying, one for no misfits, and one for no hints or take-backs.
+- **Start over** keeps the hand and restores the stars. Learning a hand and then flying it cleanly
+  is fair.
 - **Your sky** opens any net. The browser keeps each net's latest game and its best stars. Once a
   net has flown, **New hand** deals it another, apart from the first, which has only one. Tabs on
-  the same net share its game.
+  the same net share its game. A reload opens the net last played in any tab.
 - At 360 by 640, every net is at least 270 pixels wide while it's played, and is in view with the
   sum, the hand and the verdict. The buttons below them may need a scroll.
 - If the saved games can't be read, the sky starts empty, and the page says so until a game has next
@@ -59,7 +54,9 @@ numbers too, so rounding never decides a fit.
 
 The proofs stop at plain values. None covers a view, or the handlers in play.stet and pointer.stet
 that turn a click into a move, so the tests play all twelve nets on the page and read them back. The
-notebook's sums, the lace, dragging and the layout are only tested. No test listens to the sound.
+notebook's sums, the lace, dragging, double clicks, the notice of unreadable games and the layout are
+only tested. No test listens to the sound or reads pixels, so the rope's look, and that no star shows
+through the net, were checked by eye.
 
 The proofs are about calls that return, so they don't rule out an overflow, which the levels' small
 numbers are far from. That a level's four circles can all touch is checked at run time, each time

@@ -1,5 +1,5 @@
 import test_tabs { BrowserTab, css, open_blank_tab, open_tab, wait }
-import ./helpers { choose_level, place_between, placed, play_solution, slot, text_of }
+import ./helpers { choose_level, open_muted, place_between, placed, play_solution, slot, text_of }
 
 test "a reload keeps the net, the hand and any star that was lost" with test_tabs {
   tab = open_tab("/")
@@ -39,6 +39,22 @@ test "starting over asks first, and gives back the stars" with test_tabs {
   play_solution(tab, :first_light)
   expect text_of(tab, "#stars .earned")
     == "Every balloon placed | No misfits | No hints or take-backs"
+}
+
+test "a hand that was learned from a hint earns three stars after starting over" with test_tabs {
+  tab = open_muted(:first_light)
+  tab.click("Hint")
+  tab.click("Start over")
+  tab.click("Empty the net")
+  play_solution(tab, :first_light)
+  expect tab.count(css("#stars .earned")) == 3
+}
+
+test "a reload opens the net that was last played in any tab" with test_tabs {
+  (first, second) = (open_muted(:dewfall), open_tab("/"))
+  choose_level(second, :skylark)
+  first.reload()
+  expect text_of(first, "#level") == "Net 3 of 12 · Skylark"
 }
 
 test "a new hand is never the one before" {
