@@ -35,7 +35,8 @@ fn is_over(selector: Str, position: Point) -> Bool {
   box.x <= position.x < box.x + box.width and box.y <= position.y < box.y + box.height
 }
 
-// A zoomed net reaches behind the panels and the zoom buttons, but only what shows can be pointed at.
+// A zoomed net reaches behind the panels and the zoom buttons, but only what shows can be pointed
+// at.
 fn in_net(position: Point) -> Point? {
   if not is_over(".zoomable-frame", position) { return none }
   if is_over(".zoomable-buttons", position) { return none }

@@ -271,6 +271,13 @@ test "any drop leaves the same game, stars and view, whether it's clicked once o
   expect_alike(once, twice)
 }
 
+test "the last drop's second click doesn't press the zoom button that slides under it" {
+  set_time_limit(120s)
+  tab = ready_for(:last, "tab", 360, 640)
+  press(tab, lower_right, each(false, true), [200ms, 1s])
+  expect tab.is_visible("Up it goes!") and tab.count(css(".viewport.zoomed")) == 0
+}
+
 test "a drop doesn't zoom when it closely follows another click in its gap" {
   is_finger = each(false, true)
   tab = open_tab("/")
