@@ -24,6 +24,7 @@ view Page() {
     on.pointerdown={pointer.begin_press(event)}
     on.mousedown={echo.mouse_down(event)}
     on.pointerup={echo.lift(event)}
+    on.click={echo.after_click(event)}
   >
     <Sheen/>
     <Sky is_flying={@is_flying}/>

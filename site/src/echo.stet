@@ -47,6 +47,11 @@ pub fn lift(event: PointerEvent) {
   _ = @taps.is_double(in_window(event))
 }
 
+// The last drop can shrink the stage, and slide a zoom button under its echo.
+pub fn after_click(event: PointerEvent) {
+  if is_echo(event) and closely_follows_tap(event) { viewport.show(@kept_view) }
+}
+
 // Drops the held balloon by a click, which the frame may itself have taken for the second of two.
 pub fn drop_in(gap: Gap, click: PointerEvent) {
   if closely_follows_tap(click) { viewport.show(@kept_view) }
