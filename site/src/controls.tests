@@ -31,6 +31,14 @@ test "Take back returns the latest balloon, and then the one before" {
   expect text_of(tab, "#news") == "The 3 is back in your hand."
 }
 
+test "each click on Take back is one take-back, however quickly it follows" {
+  tab = open_tab("/")
+  place(tab, 3, lower_half)
+  place(tab, 6, upper_left)
+  tab.double_click("Take back 6")
+  expect placed(tab) == "2 2 3"
+}
+
 test "a clicked balloon comes back with those that relied on it, and no others" {
   tab = open_tab("/")
   place(tab, 3, lower_half)
