@@ -24,7 +24,6 @@ view Page() {
     on.pointerdown={pointer.begin_press(event)}
     on.mousedown={echo.mouse_down(event)}
     on.pointerup={echo.lift(event)}
-    on.click={echo.after_click(event)}
   >
     <Sheen/>
     <Sky is_flying={@is_flying}/>
@@ -57,7 +56,12 @@ view Page() {
 view Stage() {
   <div class="stage">
     <Hills is_flying={@is_flying}/>
-    <div class="craft" class.flying={@is_flying}>
+    <div
+      class="craft"
+      class.flying={@is_flying}
+      role="presentation"
+      on.click={echo.after_click(event)}
+    >
       <Viewport><Board/></Viewport>
     </div>
   </div>

@@ -9,7 +9,9 @@ import ./sound
 import ./viewport
 import ./words { News }
 
-live saved = storage.slot("logbook", Logbook {}, from_text: read_logbook, on.outside_change: catch_up())
+live saved =
+  storage.slot("logbook", Logbook {}, from_text: read_logbook, on.outside_change: catch_up())
+
 pub live logbook = @saved.value
 
 // A tab that has read or saved its games keeps them, even if what's saved is spoiled afterward. A
