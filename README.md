@@ -35,6 +35,31 @@ only been tried in Chromium.
   been saved. That save keeps the old text under "logbook.unread". A tab that has already read the
   games keeps them instead, and saves them again at its next move.
 
+## Planning in pencil
+
+- **Pencil** (P) turns the pencil on and off, in any net but First Light, until it flies. A hint, a
+  reload, Start over, New hand and opening a net turn it off. A move in another tab doesn't, unless
+  it flies the net.
+- With the pencil on, a drop sketches the balloon's number into the gap, and the balloon stays in
+  the hand, which shows how often it's sketched. Right or wrong, a sketch is an outline that touches
+  the gap's three sides, and its sum ends in "?". Sketching onto it changes only its number.
+- A sketch opens three gaps. Their sums and descriptions use your numbers, lowest first. A chain of
+  sketches, each in a gap that the last one opened, is at most six long. Tab reaches the sketches
+  after the gaps.
+- With the pencil on, the held balloon isn't shown at its true size, since holding it up to an
+  outline would give the answer away.
+- With the pencil on, Take back and Ctrl+Z become **Rub out**. That removes the sketch that you've
+  chosen, or else the latest, with any that rely on it. Changing a sketch's number neither chooses it
+  nor makes it the latest.
+- **Inflate** drops the sketches as real balloons, earliest first, and each is a separate drop. It
+  stops at the first misfit, which costs its star, and that sketch and the later ones stay. If a
+  number is sketched more often than the hand holds it, nothing is dropped, and the page names the
+  lowest such number.
+- With the pencil off, sketches show faintly, and only real gaps take drops. A fit replaces the sketch
+  in its gap, and those that relied on it stay. A take-back rubs out those that relied on a balloon
+  that it returns. Misfits, hints and dead ends ignore sketches.
+- Sketches are saved with their game. Flying, Start over and New hand clear them.
+
 ## The rules that it keeps
 
 A balloon's number is 1 over its radius, and the net's is negative. Any four touching circles obey
