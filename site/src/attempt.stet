@@ -6,6 +6,7 @@ import ./game { Game, homes, is_taken_back }
 import ./gap { Gap, Verdict, is_place_of }
 import ./levels { Level }
 import ./net { is_open_after }
+import ./sketch { Sketch, are_grounded, chain_to, has_room, longest_chain, standing }
 
 pub table Star | label: Str {
   aloft        | "Every balloon placed"
@@ -19,7 +20,9 @@ pub type Attempt {
   pub readonly game: Game,
   pub readonly has_missed: Bool = false,
   pub readonly has_had_help: Bool = false,
+  pub readonly sketches: List<Sketch> = [],
 }
+  claim are_grounded(@game.net, @sketches)
   // Only the level and the seed are saved, so they have to give this deal again.
   claim if @level.game(@seed) returns dealt { @game.solution == dealt.solution }
   // No move changes what was dealt, or the level and the seed by which it's saved.
@@ -27,7 +30,10 @@ pub type Attempt {
   claim every method { @level == old @level and @seed == old @seed }
 
 spec fn is_fresh(attempt: Attempt) -> Bool {
-  attempt.game.net.filled.is_empty() and not attempt.has_missed and not attempt.has_had_help
+  attempt.game.net.filled.is_empty()
+    and attempt.sketches.is_empty()
+    and not attempt.has_missed
+    and not attempt.has_had_help
 }
 
 pub fn Attempt.new(level: Level, seed: Int) -> Attempt {
@@ -67,6 +73,7 @@ pub fn Attempt.drop(edit self, number: Int, gap: Gap) -> Verdict? {
 
   verdict = try @game.drop(number, gap)
   if verdict != :fits { @has_missed = true }
+  @sketches = if @game.is_won() { [] } else { standing(@game.net, @sketches) }
   verdict
 }
 
@@ -75,7 +82,43 @@ pub fn Attempt.take_back(edit self, gap: Gap) {
   claim @has_had_help and @has_missed == old @has_missed
 
   @game.take_back(gap)
+  @sketches = standing(@game.net, @sketches)
   @has_had_help = true
+}
+
+// The first net is filled by eye, so it has no sums to plan with.
+pub fn Attempt.has_pencil(self) -> Bool { @level != :first_light and not @game.is_won() }
+
+pub type Stroke = drawn | too_far_ahead
+
+// Returns none if there's no pencil, no such number was dealt, or there's no such gap.
+pub fn Attempt.sketch(edit self, number: Int, gap: Gap) -> Stroke? {
+  claim is_same_play(self, old self)
+
+  if not @has_pencil() or not @game.dealt_numbers().has(number) { return none }
+  if @sketches.find_where(sketch => sketch.gap == gap) is some(turn) {
+    @sketches[turn].number = number
+    return :drawn
+  }
+
+  if not has_room(@game.net, @sketches, gap) { return none }
+  if chain_to(@sketches, gap) >= longest_chain { return :too_far_ahead }
+  @sketches.push(Sketch { gap, number })
+  :drawn
+}
+
+// Removes a gap's sketch, along with all those that relied on it.
+pub fn Attempt.rub_out(edit self, gap: Gap) {
+  claim is_same_play(self, old self)
+
+  @sketches = standing(@game.net, @sketches.filter(sketch => sketch.gap != gap))
+}
+
+// The hand, the net and the stars are the same.
+spec fn is_same_play(one: Attempt, other: Attempt) -> Bool {
+  one.game == other.game
+    and one.has_missed == other.has_missed
+    and one.has_had_help == other.has_had_help
 }
 
 pub fn Attempt.hint(edit self) -> Advice? {

@@ -18,12 +18,15 @@ fn ModelGap.openings(self) -> List<ModelGap> {
   })
 }
 
+data ModelSketch { gap: ModelGap, number: Int }
+
 data Model {
   first_circles: List<Place>,
   hand: List<Int>,
   filled: List<ModelGap> = [],
   has_missed: Bool = false,
   has_had_help: Bool = false,
+  sketches: List<ModelSketch> = [],
 }
 
 fn Model.open_gaps(self) -> List<ModelGap> {
@@ -32,6 +35,15 @@ fn Model.open_gaps(self) -> List<ModelGap> {
   })
 
   (first + @filled.flat_map(gap => gap.openings())).filter(gap => not @filled.has(gap))
+}
+
+// Where the pencil can write, with the newest gaps first.
+fn Model.pencil_gaps(self) -> List<ModelGap> {
+  (@open_gaps() + @sketches.flat_map(sketch => sketch.gap.openings())).reversed()
+}
+
+fn Model.rub_out_after(edit self, gap: ModelGap) {
+  @sketches.retain(sketch => sketch.gap != gap and not sketch.gap.relies_on.has(gap.balloon()))
 }
 
 // `fit` drops some balloon where it fits, which a `guess` would seldom do.
@@ -52,6 +64,7 @@ fn drop_in_both(edit attempt: Attempt, edit model: Model, number: Int, gap: Mode
     expect verdict == :fits
     _ = model.hand.remove(model.hand.find(number) else panic("not in the hand"))
     model.filled.push(gap)
+    model.sketches.retain(sketch => sketch.gap != gap and not model.hand.is_empty())
   } else {
     expect verdict == if number < fitting { Verdict.too_big } else { Verdict.too_small }
     model.has_missed = true
@@ -76,6 +89,7 @@ fn step_both(edit attempt: Attempt, edit model: Model, step: Step) {
       back = model.filled.filter(other => other == gap or other.relies_on.has(gap.balloon()))
       model.hand += back.map(other => other.balloon().0)
       model.filled.retain(other => not back.has(other))
+      model.rub_out_after(gap)
       model.has_had_help = true
     }
     :hint => {
@@ -89,26 +103,125 @@ fn step_both(edit attempt: Attempt, edit model: Model, step: Step) {
   }
 }
 
-test "an attempt agrees with a plain model" (seed: u16, turns: [(u8, Step); 30]) {
-  set_time_limit(120s)
-  var attempt = Attempt(Level.all[each(0..Level.all.size)], seed)
-  dawn = copy attempt.game.net
-  var model = Model {
+fn model_of(attempt: Attempt) -> Model {
+  dawn = attempt.game.net
+  Model {
     first_circles: ([dawn.rim] + dawn.first_balloons).map(circle => circle.place()),
     hand: attempt.game.hand,
   }
+}
+
+fn expect_agreement(attempt: Attempt, model: Model) {
+  net = attempt.game.net
+  expect attempt.game.hand.sorted() == model.hand.sorted()
+  expect net.balloons().map(balloon => balloon.place())
+    == model.first_circles[1..] + model.filled.map(gap => gap.balloon())
+  expect net.open_gaps().map(gap => gap.balloon().place()).sorted()
+    == model.open_gaps().map(gap => gap.balloon()).sorted()
+  expect (attempt.has_missed, attempt.has_had_help) == (model.has_missed, model.has_had_help)
+  expect attempt.sketches.map(sketch => (sketch.gap.balloon().place(), sketch.number))
+    == model.sketches.map(sketch => (sketch.gap.balloon(), sketch.number))
+}
+
+test "an attempt agrees with a plain model" (seed: u16, turns: [(u8, Step); 30]) {
+  set_time_limit(120s)
+  var attempt = Attempt(Level.all[each(0..Level.all.size)], seed)
+  var model = model_of(attempt)
 
   // Every other step is a fit, so that games get as far as a dead end or a win.
   for step in turns.flat_map(((choice, step)) => [Step.fit(choice), step]) {
     step_both(edit attempt, edit model, step)
-    net = attempt.game.net
-    expect attempt.game.hand.sorted() == model.hand.sorted()
-    expect net.balloons().map(balloon => balloon.place())
-      == model.first_circles[1..] + model.filled.map(gap => gap.balloon())
-    expect net.open_gaps().map(gap => gap.balloon().place()).sorted()
-      == model.open_gaps().map(gap => gap.balloon()).sorted()
-    expect (attempt.has_missed, attempt.has_had_help) == (model.has_missed, model.has_had_help)
+    expect_agreement(attempt, model)
   }
+}
+
+// `plan` sketches some balloon where it would fit, and `dig` makes a chain that may be too long.
+type PencilStep =
+  | plan(u8)
+  | scribble(balloon: u8, gap: u8)
+  | dig(balloon: u8, depth: u8)
+  | rub_out(u8)
+  | play(Step)
+
+fn sketch_in_both(edit attempt: Attempt, edit model: Model, number: Int, gap: ModelGap) {
+  gaps = attempt.game.net.open_gaps() + attempt.sketches.flat_map(sketch => sketch.gap.openings())
+  stroke = attempt.sketch(number, real_gap(gaps, gap))
+  if model.sketches.find_where(sketch => sketch.gap == gap) is some(turn) {
+    expect stroke == :drawn
+    model.sketches[turn].number = number
+  } else if model.sketches.count(sketch => gap.relies_on.has(sketch.gap.balloon())) == 6 {
+    expect stroke == :too_far_ahead
+  } else {
+    expect stroke == :drawn
+    model.sketches.push(ModelSketch { gap, number })
+  }
+}
+
+fn pencil_both(edit attempt: Attempt, edit model: Model, step: PencilStep) {
+  match step {
+    :plan(choice) => {
+      homes = model.pencil_gaps().filter(gap => model.hand.has(gap.balloon().0))
+      gap = chosen(homes, choice) else return
+      sketch_in_both(edit attempt, edit model, gap.balloon().0, gap)
+    }
+    :scribble(balloon, choice) => {
+      number = chosen(model.hand, balloon) else return
+      gap = chosen(model.pencil_gaps(), choice) else return
+      sketch_in_both(edit attempt, edit model, number, gap)
+    }
+    :dig(balloon, depth) => {
+      number = chosen(model.hand, balloon) else return
+      for _ in 0..Int(depth) % 9 {
+        gap = copy model.pencil_gaps()[0]
+        sketch_in_both(edit attempt, edit model, number, gap)
+      }
+    }
+    :rub_out(choice) => {
+      gap = (chosen(model.sketches, choice) else return).gap
+      attempt.rub_out(real_gap(attempt.sketches.map(sketch => sketch.gap), gap))
+      model.rub_out_after(gap)
+    }
+    :play(:reload) => {}
+    :play(move) => step_both(edit attempt, edit model, move)
+  }
+}
+
+test "a penciled attempt agrees with a plain model" (seed: u16, turns: [(u8, PencilStep); 30]) {
+  set_time_limit(120s)
+  var attempt = Attempt(each(Level.dewfall, Level.crossroads, Level.high_noon), seed)
+  var model = model_of(attempt)
+  for step in turns.flat_map(((choice, step)) => [PencilStep.plan(choice), step]) {
+    pencil_both(edit attempt, edit model, step)
+    expect_agreement(attempt, model)
+  }
+}
+
+test "a balloon that takes a sketch's place makes room at the end of its chain" {
+  var attempt = Attempt(:crossroads, 0)
+  first = copy attempt.game.net.first_gaps[0]
+  var gap = first
+  for _ in 0..6 {
+    expect attempt.sketch(53, gap) == :drawn
+    gap = gap.openings()[0]
+  }
+
+  expect attempt.sketch(53, gap) == :too_far_ahead
+  expect attempt.drop(44, first) == :fits
+  expect attempt.sketch(53, gap) == :drawn and attempt.sketches.size == 6
+}
+
+test "flying clears the sketches, and neither a flown net nor First Light takes one" {
+  var attempt = Attempt(:crossroads, 0)
+  middle = copy attempt.game.net.first_gaps[3]
+  expect attempt.sketch(128, middle) == :drawn
+  for gap in copy attempt.game.solution.filled {
+    expect attempt.sketches.size == 1
+    expect attempt.drop(gap.number(), gap) == :fits
+  }
+
+  expect attempt.sketch(128, middle) is none and attempt.sketches.is_empty()
+  var first = Attempt(:first_light, 0)
+  expect first.sketch(6, copy first.game.net.first_gaps[0]) is none
 }
 
 // The proof of `flown` would also pass for an empty hand, or a deal that panics.

@@ -1,0 +1,53 @@
+// Numbers that are penciled into gaps. Nothing here asks whether one fits.
+import ./gap { Gap, is_opening }
+import ./net { Net, has_opened }
+
+pub const longest_chain = 6
+
+// A sketch takes the room of the balloon that fits its gap, whatever its number. So the gaps that it
+// opens are the true ones, and they stay put when its number changes.
+pub data Sketch { gap: Gap, number: Int }
+
+// The gap has been opened, by the net or by one of the sketches, and neither has anything in it.
+pub spec fn is_blank(net: Net, sketches: [Sketch], gap: Gap) -> Bool {
+  (has_opened(net.first_gaps, net.filled, gap)
+    or sketches.any(parent => is_opening(parent.gap, gap)))
+    and not net.filled.has(gap)
+    and not sketches.any(sketch => sketch.gap == gap)
+}
+
+// Each sketch has a gap of its own, which doesn't rely on a later sketch.
+pub spec fn are_grounded(net: Net, sketches: [Sketch]) -> Bool {
+  every i in 0..sketches.size { is_blank(net, sketches[..i], sketches[i].gap) }
+}
+
+pub fn has_room(net: Net, sketches: [Sketch], gap: Gap) -> Bool {
+  claim result == is_blank(net, sketches, gap)
+
+  if net.filled.has(gap) or sketches.any(sketch => sketch.gap == gap) { return false }
+  net.is_open(gap) or sketches.any(parent => parent.gap.opens(gap))
+}
+
+// The sketches that still have a gap, once a balloon or a sketch has come or gone.
+pub fn standing(net: Net, sketches: [Sketch]) -> List<Sketch> {
+  claim are_grounded(net, result)
+
+  var kept = List<Sketch>()
+  for sketch in sketches {
+    if has_room(net, kept, sketch.gap) { kept.push(sketch) }
+  }
+
+  kept
+}
+
+// How many sketches lead to the gap, each in a gap that the one before it opened.
+pub fn chain_to(sketches: [Sketch], gap: Gap) -> Int {
+  var length = 0, link = gap
+  for sketch in reverse sketches {
+    if not sketch.gap.opens(link) { continue }
+    length += 1
+    link = sketch.gap
+  }
+
+  length
+}
