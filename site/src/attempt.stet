@@ -6,7 +6,9 @@ import ./game { Game, homes, is_taken_back }
 import ./gap { Gap, Verdict, is_place_of }
 import ./levels { Level }
 import ./net { is_open_after }
-import ./sketch { Sketch, are_grounded, chain_to, has_room, longest_chain, standing }
+import ./sketch {
+  Sketch, are_grounded, chain_to, has_room, longest_chain, lowest_overdrawn, standing,
+}
 
 pub table Star | label: Str {
   aloft        | "Every balloon placed"
@@ -121,6 +123,20 @@ spec fn is_same_play(one: Attempt, other: Attempt) -> Bool {
     and one.has_had_help == other.has_had_help
 }
 
+pub type Inflation = all_fit | misfit(Sketch) | overdrawn(Int)
+
+// Drops the sketches with the player's own move, earliest first, until one doesn't fit.
+pub fn Attempt.inflate(edit self) -> Inflation {
+  if lowest_overdrawn(@sketches, @game.hand) is some(number) { return :overdrawn(number) }
+  for sketch in copy @sketches {
+    verdict = @drop(sketch.number, sketch.gap)
+      else panic("the earliest sketch is in an open gap, and its balloon is in the hand")
+    if verdict != :fits { return :misfit(sketch) }
+  }
+
+  :all_fit
+}
+
 pub fn Attempt.hint(edit self) -> Advice? {
   claim if result is some(advice) { can_follow(@game, advice) } else { @game.hand.is_empty() }
   claim @game == old @game and @has_missed == old @has_missed
@@ -166,8 +182,19 @@ pub fn flown(level: Level, seed: Int) -> Attempt {
   attempt
 }
 
-pub data SavedAttempt { seed: Int, placed: List<Place>, has_missed: Bool, has_had_help: Bool }
+pub data SavedAttempt {
+  seed: Int,
+  placed: List<Place>,
+  has_missed: Bool,
+  has_had_help: Bool,
+  sketches: List<SavedSketch> = [],
+}
+
 pub SavedAttempt is Json
+
+// `place` is that of the balloon that fits the sketch's gap, and `number` is the player's.
+pub data SavedSketch { place: Place, number: Int }
+pub SavedSketch is Json
 
 spec fn are_places_of(places: [Place], filled: [Gap]) -> Bool {
   places.size == filled.size and every i, gap in filled { is_place_of(places[i], gap) }
@@ -182,6 +209,10 @@ pub fn Attempt.saved(self) -> SavedAttempt {
     placed: @game.net.filled.map(gap => gap.balloon().place()),
     has_missed: @has_missed,
     has_had_help: @has_had_help,
+    sketches: @sketches.map(sketch => SavedSketch {
+      place: sketch.gap.balloon().place(),
+      number: sketch.number,
+    }),
   }
 }
 
@@ -209,12 +240,26 @@ pub fn Attempt.resumed(level: Level, saved: SavedAttempt) -> Attempt {
     game.replay(place)
   }
 
-  Attempt {
+  var attempt = Attempt {
     level,
     seed: saved.seed,
     game,
     has_missed: saved.has_missed,
     has_had_help: saved.has_had_help,
+  }
+
+  attempt.sketch_again(saved.sketches)
+  attempt
+}
+
+fn Attempt.sketch_again(edit self, sketches: [SavedSketch]) {
+  claim is_same_play(self, old self)
+
+  var gaps = Map.of(@game.net.open_gaps(), gap => (gap.balloon().place(), gap))
+  for saved in sketches {
+    gap = copy (gaps.get(saved.place) else continue)
+    if @sketch(saved.number, gap) != :drawn { continue }
+    for opening in gap.openings() { gaps[opening.balloon().place()] = opening }
   }
 }
 

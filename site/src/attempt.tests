@@ -141,6 +141,7 @@ type PencilStep =
   | scribble(balloon: u8, gap: u8)
   | dig(balloon: u8, depth: u8)
   | rub_out(u8)
+  | inflate
   | play(Step)
 
 fn sketch_in_both(edit attempt: Attempt, edit model: Model, number: Int, gap: ModelGap) {
@@ -155,6 +156,27 @@ fn sketch_in_both(edit attempt: Attempt, edit model: Model, number: Int, gap: Mo
     expect stroke == :drawn
     model.sketches.push(ModelSketch { gap, number })
   }
+}
+
+// The model's drops are also made one at a time in a twin of the attempt.
+fn inflate_both(edit attempt: Attempt, edit model: Model) {
+  var twin = copy attempt
+  inflation = attempt.inflate()
+  numbers = model.sketches.map(sketch => sketch.number).sorted()
+  short = numbers.first_where(n => numbers.count(m => m == n) > model.hand.count(m => m == n))
+  if short is some(number) {
+    expect inflation == :overdrawn(number) and attempt == twin
+    return
+  }
+
+  for sketch in copy model.sketches {
+    drop_in_both(edit twin, edit model, sketch.number, sketch.gap)
+    if sketch.number != sketch.gap.balloon().0 { break }
+  }
+
+  expect attempt == twin
+  expect inflation
+    == if twin.sketches.first() is some(first) { Inflation.misfit(first) } else { :all_fit }
 }
 
 fn pencil_both(edit attempt: Attempt, edit model: Model, step: PencilStep) {
@@ -181,7 +203,7 @@ fn pencil_both(edit attempt: Attempt, edit model: Model, step: PencilStep) {
       attempt.rub_out(real_gap(attempt.sketches.map(sketch => sketch.gap), gap))
       model.rub_out_after(gap)
     }
-    :play(:reload) => {}
+    :inflate => inflate_both(edit attempt, edit model)
     :play(move) => step_both(edit attempt, edit model, move)
   }
 }
@@ -208,6 +230,44 @@ test "a balloon that takes a sketch's place makes room at the end of its chain" 
   expect attempt.sketch(53, gap) == :too_far_ahead
   expect attempt.drop(44, first) == :fits
   expect attempt.sketch(53, gap) == :drawn and attempt.sketches.size == 6
+}
+
+test "any hand that's sketched in the dealer's order inflates to three stars" (seed: u8) {
+  var attempt = Attempt(Level.all[each(1..Level.all.size)], seed)
+  for gap in copy attempt.game.solution.filled {
+    expect attempt.sketch(gap.number(), gap) == :drawn
+  }
+
+  expect attempt.inflate() == :all_fit and Star.all.all(star => attempt.has_earned(star))
+}
+
+test "a sketch comes back though its balloon has since gone elsewhere" {
+  var attempt = Attempt(:crossroads, 0)
+  gaps = copy attempt.game.net.first_gaps
+  expect attempt.sketch(44, gaps[3]) == :drawn and attempt.drop(44, gaps[0]) == :fits
+  attempt = Attempt.resumed(:crossroads, attempt.saved())
+  expect attempt.sketches == [Sketch { gap: gaps[3], number: 44 }]
+  expect attempt.inflate() == :overdrawn(44)
+}
+
+test "saved sketches that break the rules are left out" {
+  fresh = Attempt(:crossroads, 0)
+  gaps = fresh.game.net.first_gaps
+  var chain = [gaps[2]].list()
+  for i in 0..7 { chain.push(chain[i].openings()[0]) }
+
+  // The first gap is filled, no 45 was dealt, the third relies on that, and the chain is eight
+  // long.
+  written =
+    [(gaps[0], 53), (gaps[1], 45), (gaps[1].openings()[0], 53)] + chain.map(gap => (gap, 77))
+  saved = SavedAttempt {
+    ..fresh.saved(),
+    placed: [gaps[0].balloon().place()],
+    sketches: written.map(((gap, number)) => SavedSketch { place: gap.balloon().place(), number }),
+  }
+
+  expect Attempt.resumed(:crossroads, saved).sketches
+    == chain[..6].map(gap => Sketch { gap, number: 77 })
 }
 
 test "flying clears the sketches, and neither a flown net nor First Light takes one" {

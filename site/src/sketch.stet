@@ -51,3 +51,24 @@ pub fn chain_to(sketches: [Sketch], gap: Gap) -> Int {
 
   length
 }
+
+pub fn times_sketched(sketches: [Sketch], number: Int) -> Int {
+  sketches.count(sketch => sketch.number == number)
+}
+
+pub spec fn is_overdrawn(sketches: [Sketch], hand: [Int], number: Int) -> Bool {
+  sketches.count(sketch => sketch.number == number) > hand.count_of(number)
+}
+
+// The lowest number that's sketched more often than the hand holds it.
+pub fn lowest_overdrawn(sketches: [Sketch], hand: [Int]) -> Int? {
+  claim if result is some(number) { is_overdrawn(sketches, hand, number) }
+  claim every other: Int {
+    if is_overdrawn(sketches, hand, other) { result is some(number) and number <= other }
+  }
+
+  sketches
+    .map(sketch => sketch.number)
+    .filter(number => times_sketched(sketches, number) > hand.count(held => held == number))
+    .min()
+}
