@@ -11,6 +11,7 @@
   --faint: #ddd3ee;
   --gold: #ffd27d;
   --rope: #f3d9ae;
+  --pencil: #b9f5a8;
   --glass: rgb(24 18 58 / 0.78);
 }
 

@@ -10,6 +10,7 @@ import ./hand { Hand }
 import ./help { handle_key }
 import ./masthead { Masthead }
 import ./notebook { Notebook }
+import ./pencil { PencilCase }
 import ./play
 import ./pointer { CarriedBalloon }
 import ./scenery { Hills, Sky }
@@ -56,6 +57,7 @@ view Page() {
 view Stage() {
   <div class="stage">
     <Hills is_flying={@is_flying}/>
+    if play.attempt.has_pencil() { <PencilCase/> }
     <div
       class="craft"
       class.flying={@is_flying}

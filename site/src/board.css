@@ -16,8 +16,8 @@
 .choosing .gap { opacity: 1; }
 .gap:focus-visible { opacity: 1; stroke: #fff; stroke-width: 22; stroke-opacity: 0.5; }
 
-.filled { fill: none; outline: none; pointer-events: none; }
-.filled:focus-visible { stroke: #fff; stroke-width: 16; stroke-opacity: 0.6; filter: drop-shadow(0 0 3px #000); }
+.filled, .sketched { fill: none; outline: none; pointer-events: none; }
+.filled:focus-visible, .sketched:focus-visible { stroke: #fff; stroke-width: 16; stroke-opacity: 0.6; filter: drop-shadow(0 0 3px #000); }
 
 .offered { opacity: 0.6; pointer-events: none; }
 .offered :global(.rubber) { stroke: #fff; stroke-width: 3; }

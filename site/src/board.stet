@@ -5,9 +5,11 @@ import ./circle { Circle }
 import ./flight { Lace }
 import ./gap { Gap }
 import ./layout { Disc, disc_of, outline_of, radius_of }
+import ./pencil { GraphPaper, Sketches }
 import ./play
 import ./pointer
 import ./rigging { Mesh, Rigging, Tag }
+import ./sketch { penciled_on }
 import ./viewport
 import ./words { whereabouts }
 
@@ -24,7 +26,8 @@ pub view Board() {
 }
 
 view Drawing() {
-  live lit: Gap? = if play.shown is some(gap) and play.game.net.is_open(gap) { gap } else { none }
+  live lit: Gap? = if play.shown is some(gap) and play.board.is_open(gap) { gap } else { none }
+  live sketched = if play.is_penciling { play.sketches.map(sketch => sketch.gap) } else { [] }
 
   <svg
     id="net"
@@ -35,17 +38,19 @@ view Drawing() {
     class.aiming={play.aimed is not none}
   >
     <Mesh/>
+    if play.is_penciling { <GraphPaper/> }
     if @lit is some(gap) { <path class="lit" d={outline_of(play.rim, gap)}/> }
     for balloon in play.game.net.balloons() key balloon.place() {
       <g class="placed"><Balloon number={balloon.number} disc={disc_of(play.rim, balloon)}/></g>
     }
+    <Sketches/>
     <Rigging/>
     <Tag number={play.rim.number}/>
     if play.knows_pattern and play.shown is some(gap) { <Rings gap={gap}/> }
     if play.game.is_won() {
       <Lace net={play.game.net}/>
     } else {
-      for gap in play.game.net.open_gaps().sorted_by(gap => gap.number())
+      for gap in play.board.open_gaps().sorted_by(gap => gap.number()) + @sketched
           key gap.balloon().place() {
         <GapButton gap={gap}/>
       }
@@ -60,7 +65,7 @@ view Drawing() {
 
 // Marks the circles in the notebook's sum, or the balloon that the sum came to.
 view Rings(gap: Gap) {
-  if play.game.net.is_open(gap) {
+  if not play.game.net.filled.has(gap) {
     <Ring circle={gap.a}/>
     <Ring circle={gap.b}/>
     <Ring circle={gap.c}/>
@@ -86,9 +91,16 @@ view Ring(circle: Circle, is_far: Bool = false) {
   </g>
 }
 
-// A pointer can click anywhere in a gap. This dot marks it, and is its button for the keyboard.
+// A pointer can click anywhere in a gap. This dot marks it, and is its button for the keyboard. With
+// the pencil on, a sketch is the button for its gap.
 view GapButton(gap: Gap) {
   live room = disc_of(play.rim, gap.balloon())
+  live penciled = penciled_on(play.sketches, gap.balloon())
+  live is_sketch = play.is_penciling and @penciled is not none
+  live name = if @is_sketch and @penciled is some(number) { "Sketch {number}" } else { "Gap" }
+
+  // The dot keeps clear of a faint sketch's number.
+  live drop = if @penciled is none or @is_sketch { 0.0 } else { @room.radius * 0.65 }
   var has_focus = false
 
   fn choose_by_key(event: KeyEvent) {
@@ -102,14 +114,14 @@ view GapButton(gap: Gap) {
     <g class="offered" aria-hidden="true"><BalloonOver number={number} gap={gap}/></g>
   }
   <circle
-    class="gap"
+    class={if @is_sketch { "sketched" } else { "gap" }}
     class.hinted={play.hinted == gap}
     cx={@room.center.x}
-    cy={@room.center.y}
-    r={min(@room.radius * 0.3, 8.0)}
+    cy={@room.center.y + @drop}
+    r={if @is_sketch { @room.radius } else { min(@room.radius * 0.3, 8.0) }}
     role="button"
     tabindex="0"
-    aria-label="Gap {whereabouts(play.rim, gap)}"
+    aria-label="{@name} {whereabouts(play.rim, gap, sketches: play.sketches)}"
     on.focus={
       @has_focus = true
       play.aim(gap)

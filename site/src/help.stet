@@ -3,11 +3,12 @@ import widgets/dialog
 import widgets/shortcuts { Command }
 import ./play
 
-type Shortcut = take_back | hint | put_down
+type Shortcut = take_back | hint | pencil | put_down
 
 const commands: List<Command<Shortcut>> = [
   Command { id: :take_back, label: "Take a balloon back", keys: "mod+z" },
   Command { id: :hint, label: "Get a hint", keys: "h" },
+  Command { id: :pencil, label: "Turn the pencil on or off", keys: "p" },
   Command { id: :put_down, label: "Put the balloon down", keys: "escape" },
 ]
 
@@ -22,6 +23,7 @@ pub fn handle_key(event: KeyEvent) {
   match shortcut {
     :take_back => play.take_back()
     :hint => play.hint()
+    :pencil => play.toggle_pencil()
     :put_down => play.put_down()
   }
 }

@@ -78,6 +78,25 @@ pub fn place_between(tab: BrowserTab, number: Int, sides: Str) {
   tab.press_in(css("[aria-label^='Gap between {sides},']"), "enter")
 }
 
+pub fn open_pencil(level: Level) -> BrowserTab {
+  tab = open_muted(level)
+  tab.click("Pencil")
+  tab
+}
+
+// Each move is a number and its gap's sides.
+pub fn place_each(tab: BrowserTab, moves: [(Int, Str)]) {
+  for (number, sides) in moves { place_between(tab, number, sides) }
+}
+
+pub fn sketch_between(sides: Str) -> Text {
+  css("[aria-label^='Sketch '][aria-label*=' between {sides},']")
+}
+
+pub fn sketched(tab: BrowserTab) -> Text { tab.texts(css("#net .sketch text")).join(" ") }
+
+pub fn is_pencil_on(tab: BrowserTab) -> Bool { tab.attribute("Pencil", "aria-pressed") == "true" }
+
 pub fn try_in(tab: BrowserTab, number: Int, rim: Circle, gap: Gap) {
   tab.press_in(slot(number), "enter")
   tab.press_in("Gap {whereabouts(rim, gap)}", "enter")

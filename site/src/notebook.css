@@ -18,6 +18,7 @@ h2 { font-size: 1.35rem; }
   line-height: calc(2.1rem - 4px);
 }
 .rim { background-color: var(--rope); }
+.penciled { background: none; color: var(--pencil); font-style: italic; }
 .far { border-style: dashed; }
 
 /* The height is fixed here, or the net above would jump as the words changed. */

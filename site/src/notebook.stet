@@ -3,6 +3,7 @@ import ./circle { Circle }
 import ./gap { Gap }
 import ./lace { tint_of }
 import ./play
+import ./sketch { number_on, penciled_on, sides_in_order }
 import ./words { signed }
 
 pub view Notebook() {
@@ -31,12 +32,13 @@ pub view Notebook() {
 }
 
 view Working(gap: Gap, is_filled: Bool) {
-  sides = gap.a.number + gap.b.number + gap.c.number
-  far = gap.far.number
+  terms = sides_in_order(play.sketches, gap)
+  sides = terms.sum(side => number_on(play.sketches, side))
+  far = number_on(play.sketches, gap.far)
 
   <div class="working">
     <p>
-      "2 × (" <Term circle={gap.a}/> " + " <Term circle={gap.b}/> " + " <Term circle={gap.c}/>
+      "2 × (" <Term circle={terms[0]}/> " + " <Term circle={terms[1]}/> " + " <Term circle={terms[2]}/>
       ") − " <Term circle={gap.far} is_far={true}/>
     </p>
     <p>
@@ -56,8 +58,15 @@ view Working(gap: Gap, is_filled: Bool) {
 }
 
 view Term(circle: Circle, is_far: Bool = false) {
-  <span class="term tint-{tint_of(circle.number)}" class.rim={circle.number < 0} class.far={is_far}>
-    {signed(circle.number)}
+  number = number_on(play.sketches, circle)
+
+  <span
+    class="term tint-{tint_of(number)}"
+    class.rim={number < 0}
+    class.penciled={penciled_on(play.sketches, circle) is not none}
+    class.far={is_far}
+  >
+    {signed(number)}
   </span>
 }
 

@@ -5,6 +5,7 @@ import ./attempt { Attempt }
 import ./gap { Gap }
 import ./levels { Level }
 import ./logbook { Logbook, read_logbook }
+import ./sketch { outlined }
 import ./sound
 import ./viewport
 import ./words { News }
@@ -22,6 +23,7 @@ pub live has_lost_games = @saved.is_unreadable and (@saved.found is none or @has
 // This doesn't follow the logbook's current net, so each tab can play a different one.
 pub var attempt = @logbook.attempt(@logbook.current)
 pub var news = News.nothing
+pub var is_penciling = false
 
 // The gap under the pointer or the keyboard's focus.
 pub var aimed: Gap? = none
@@ -31,7 +33,15 @@ pub var studied: Gap? = none
 
 pub live game = @attempt.game
 pub live rim = @game.net.rim
-pub live shown: Gap? = if @aimed is some(gap) { gap } else { @studied }
+pub live sketches = @attempt.sketches
+
+// The net whose open gaps take drops.
+pub live board = if @is_penciling { outlined(@game.net, @sketches) } else { @game.net }
+
+// A gap that a sketch opened goes away with that sketch, or with the pencil.
+pub live shown: Gap? = [@aimed, @studied]
+  .filter_map(gap => gap)
+  .first_where(gap => @board.is_open(gap) or @board.filled.has(gap))
 pub live hinted: Gap? = if @news is :hinted(advice) { advice.gap() } else { none }
 
 // The first net is filled by eye, and the pattern is the reward.
@@ -64,6 +74,7 @@ pub fn start_over() { begin(Attempt(@attempt.level, @attempt.seed)) }
 pub fn deal_again() { begin(@attempt.redealt()) }
 
 fn begin(next: Attempt) {
+  @is_penciling = false
   show(next)
   save()
 }
@@ -83,6 +94,7 @@ task catch_up_when_shown {
 
 fn show(next: Attempt) {
   @attempt = next
+  if not @attempt.has_pencil() { @is_penciling = false }
   @news = :nothing
   @aimed = none
   @studied = none
@@ -109,10 +121,14 @@ pub fn aim(gap: Gap?) { @aimed = gap }
 
 pub fn study(gap: Gap?) { @studied = gap }
 
-// Tries the held balloon in the gap. If none is held, this only studies the gap.
+pub fn toggle_pencil() { @is_penciling = not @is_penciling and @attempt.has_pencil() }
+
+// Tries the held balloon in the gap, or sketches it there. If none is held, this only studies the
+// gap.
 pub fn drop_in(gap: Gap) {
   @studied = gap
   number = @held else return
+  if @is_penciling { return sketch_in(gap, number) }
   verdict = @attempt.drop(number, gap) else return
   @news = :dropped(number, gap)
   @aimed = none
@@ -122,6 +138,13 @@ pub fn drop_in(gap: Gap) {
     viewport.show_all()
     sound.play_flight(@game.net)
   }
+}
+
+fn sketch_in(gap: Gap, number: Int) {
+  stroke = @attempt.sketch(number, gap) else return
+  @news = if stroke == :drawn { :sketched(number, gap) } else { :too_far_ahead }
+  @aimed = none
+  save()
 }
 
 pub fn take_back() {
@@ -137,6 +160,7 @@ pub fn take_back() {
 
 pub fn hint() {
   advice = @attempt.hint() else return
+  @is_penciling = false
   @news = :hinted(advice)
   @aimed = none
   @studied = advice.gap()

@@ -35,11 +35,11 @@ fn is_over(selector: Str, position: Point) -> Bool {
   box.x <= position.x < box.x + box.width and box.y <= position.y < box.y + box.height
 }
 
-// A zoomed net reaches behind the panels and the zoom buttons, but only what shows can be pointed
+// A zoomed net reaches behind the panels and the buttons, but only what shows can be pointed
 // at.
 fn in_net(position: Point) -> Point? {
   if not is_over(".zoomable-frame", position) { return none }
-  if is_over(".zoomable-buttons", position) { return none }
+  if is_over(".zoomable-buttons", position) or is_over("#pencil-case", position) { return none }
 
   box = try net_box()
   scale = 2.0 * net_radius / box.width
@@ -51,7 +51,13 @@ fn in_net(position: Point) -> Point? {
 
 fn playable_gap_at(point: Point) -> Gap? {
   if play.game.is_won() { return none }
-  gap_at(play.game.net, point)
+
+  // The pencil can also write over a sketch.
+  if filled_gap_at(play.board, point) is some(gap) and not play.game.net.filled.has(gap) {
+    return gap
+  }
+
+  gap_at(play.board, point)
 }
 
 fn gap_under(position: Point) -> Gap? { playable_gap_at(try in_net(position)) }

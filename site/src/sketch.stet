@@ -1,4 +1,5 @@
 // Numbers that are penciled into gaps. Nothing here asks whether one fits.
+import ./circle { Circle }
 import ./gap { Gap, is_opening }
 import ./net { Net, has_opened }
 
@@ -50,6 +51,29 @@ pub fn chain_to(sketches: [Sketch], gap: Gap) -> Int {
   }
 
   length
+}
+
+// The net with a circle for each sketch, which has the gaps that the pencil can write in.
+pub fn outlined(net: Net, sketches: [Sketch]) -> Net {
+  var plan = net
+  for sketch in sketches { plan.fill(sketch.gap) }
+
+  plan
+}
+
+// The player's number, if the circle is a sketch's outline.
+pub fn penciled_on(sketches: [Sketch], circle: Circle) -> Int? {
+  sketches.first_where(sketch => sketch.gap.balloon() == circle)?.number
+}
+
+// An outline's own number is the answer to its gap, so the page only ever tells this one.
+pub fn number_on(sketches: [Sketch], circle: Circle) -> Int {
+  penciled_on(sketches, circle) else circle.number
+}
+
+// The gap's sides, by the numbers that the player sees on them, lowest first.
+pub fn sides_in_order(sketches: [Sketch], gap: Gap) -> List<Circle> {
+  [gap.a, gap.b, gap.c].sorted_by(side => number_on(sketches, side))
 }
 
 pub fn times_sketched(sketches: [Sketch], number: Int) -> Int {

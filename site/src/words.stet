@@ -4,6 +4,7 @@ import ./attempt { Attempt }
 import ./circle { Circle }
 import ./gap { Gap }
 import ./layout { disc_of }
+import ./sketch { Sketch, number_on, sides_in_order }
 
 // The latest thing to have happened.
 pub type News =
@@ -12,6 +13,8 @@ pub type News =
   | dropped(Int, Gap)
   | took_back(Int, others: Int)
   | hinted(Advice)
+  | sketched(Int, Gap)
+  | too_far_ahead
 
 const dead_end =
   "Nothing in your hand has a home now. Some balloon fits another gap too, so take it back."
@@ -37,6 +40,8 @@ pub fn News.sentence(self, attempt: Attempt) -> Text {
     :hinted(:fill(gap)) => "Put the {gap.number()} in the marked gap, {between(gap)}."
     :hinted(:take_back(gap)) =>
       "This hand can't be finished from here. Take back the {gap.number()} {between(gap)}."
+    :sketched(number, gap) => "{number} is penciled in {between(gap, sketches: attempt.sketches)}."
+    :too_far_ahead => "The pencil only looks six balloons ahead."
   }
 }
 
@@ -73,16 +78,18 @@ fn describe_drop(number: Int, gap: Gap) -> Text {
   }
 }
 
-fn between(gap: Gap) -> Text {
-  first = if gap.a.number < 0 { "the net" } else { "{gap.a.number}" }
-  "between {first}, {gap.b.number} and {gap.c.number}"
+// A real gap has no sketch for a side, and so doesn't need `sketches`.
+fn between(gap: Gap, sketches: [Sketch] = []) -> Text {
+  numbers = sides_in_order(sketches, gap).map(side => number_on(sketches, side))
+  first = if numbers[0] < 0 { "the net" } else { "{numbers[0]}" }
+  "between {first}, {numbers[1]} and {numbers[2]}"
 }
 
 // Mirrored gaps have the same sides, so this also says which way the gap lies from the middle.
-pub fn whereabouts(rim: Circle, gap: Gap) -> Text {
+pub fn whereabouts(rim: Circle, gap: Gap, sketches: [Sketch] = []) -> Text {
   center = disc_of(rim, gap.balloon()).center
   degrees = center.x.atan2(-center.y).to_degrees().floor_mod(360.0)
-  "{between(gap)}, {degrees.to_fixed(0)}° clockwise from the top"
+  "{between(gap, sketches: sketches)}, {degrees.to_fixed(0)}° clockwise from the top"
 }
 
 // A number with a true minus sign.

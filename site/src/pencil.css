@@ -1,0 +1,41 @@
+#pencil-case { position: absolute; z-index: 1; left: 1.5rem; bottom: 1.25rem; display: flex; gap: 0.25rem; }
+button {
+  display: inline-flex;
+  align-items: center;
+  gap: 0.25rem;
+  min-height: 2.4rem;
+  padding: 0 0.7rem;
+  border: 1px solid rgb(255 255 255 / 0.22);
+  border-radius: var(--radius);
+  background: #352c63;
+  font-size: 0.875rem;
+}
+button:enabled:hover { background: #483d80; }
+button[aria-pressed="true"], button[aria-pressed="true"]:enabled:hover { background: var(--pencil); color: var(--ink); }
+
+.square { fill: #12393b; stroke: #2a5c58; stroke-width: 2; }
+
+#sketches { pointer-events: none; }
+.faint { opacity: 0.45; }
+.hatch { stroke: var(--pencil); stroke-width: 1.5; opacity: 0.5; }
+.outline { stroke: var(--pencil); }
+.shade { fill: none; }
+.shown .shade { fill: var(--cream); fill-opacity: 0.2; }
+text {
+  fill: var(--pencil);
+  stroke: #12393b;
+  stroke-width: 7;
+  stroke-linejoin: round;
+  paint-order: stroke;
+  font-style: italic;
+  font-weight: 600;
+  text-anchor: middle;
+  text-rendering: geometricPrecision;
+}
+.faint text { stroke: var(--ink); }
+
+/* There's just room between the window's edge and the basket. */
+@media (max-width: 600px), (max-height: 560px) {
+  #pencil-case { left: 0.5rem; bottom: 0.6rem; }
+  button { min-height: 2.1rem; padding: 0 0.5rem; font-size: 0.8rem; }
+}

@@ -1,0 +1,60 @@
+// The pencil's buttons, and how its sketches look.
+import icons { Icon }
+import ./layout { Disc, disc_of, net_radius }
+import ./play
+
+// A sketch is drawn at this radius and then scaled, as a balloon is.
+const drawn_radius = 50.0
+
+// These lie on the stage, where a short phone shows them without a scroll.
+pub view PencilCase() {
+  <div id="pencil-case">
+    <button class="small plain" aria-pressed={play.is_penciling} on.click={play.toggle_pencil()}>
+      <Icon name={icons.pencil}/>"Pencil"
+    </button>
+  </div>
+}
+
+// This covers the net's air while the pencil is on.
+pub view GraphPaper() {
+  <pattern id="squares" width="50" height="50" patternUnits="userSpaceOnUse">
+    <path class="square" d="M0 0 H50 V50 H0 Z"/>
+  </pattern>
+  <circle class="paper" r={net_radius} fill="url(#squares)"/>
+}
+
+pub view Sketches() {
+  <g id="sketches" class.faint={not play.is_penciling}>
+    <pattern
+      id="hatching"
+      width="12"
+      height="12"
+      patternUnits="userSpaceOnUse"
+      patternTransform="rotate(40)"
+    >
+      <path class="hatch" d="M6 0 V12"/>
+    </pattern>
+    for sketch in play.sketches key sketch.gap.balloon().place() {
+      <g class="sketch" class.shown={play.is_penciling and play.shown == sketch.gap}>
+        <Outline number={sketch.number} disc={disc_of(play.rim, sketch.gap.balloon())}/>
+      </g>
+    }
+  </g>
+}
+
+// The hatching tells it from a ring, and from a balloon.
+view Outline(number: Int, disc: Disc) {
+  scale = disc.radius / drawn_radius
+  font = min(16.0 + 32.0 / scale, if number < 100 { 54.0 } else { 42.0 })
+
+  <g transform="translate({disc.center.x} {disc.center.y}) scale({scale})">
+    <circle class="shade" r={drawn_radius}/>
+    <circle
+      class="outline"
+      r={drawn_radius}
+      fill="url(#hatching)"
+      stroke-width={min(4.0 / scale, 6.0)}
+    />
+    <text dy="0.35em" font-size={font}>{number}</text>
+  </g>
+}
