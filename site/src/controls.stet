@@ -4,10 +4,17 @@ import widgets/dialog
 import ./play
 
 pub view Controls() {
+  live verb = if play.is_penciling { "Rub out" } else { "Take back" }
+  live target: Int? = if play.is_penciling {
+    play.erasable?.number
+  } else {
+    play.retractable.map(gap => gap.number())
+  }
+
   <div class="controls">
-    <button class="small" disabled={play.retractable is none} on.click={play.take_back()}>
-      <Icon name={icons.undo_2}/>
-      if play.retractable is some(gap) { "Take back {gap.number()}" } else { "Take back" }
+    <button class="small" disabled={@target is none} on.click={play.undo()}>
+      <Icon name={if play.is_penciling { icons.eraser } else { icons.undo_2 }}/>
+      if @target is some(number) { "{@verb} {number}" } else { {@verb} }
     </button>
     // This takes the place of Next net, and a double click on that shouldn't cost a star.
     <button class="small" on.click={if event.click_count < 2 { play.hint() }}>

@@ -6,7 +6,7 @@ import ./play
 type Shortcut = take_back | hint | pencil | put_down
 
 const commands: List<Command<Shortcut>> = [
-  Command { id: :take_back, label: "Take a balloon back", keys: "mod+z" },
+  Command { id: :take_back, label: "Take a balloon back, or rub out", keys: "mod+z" },
   Command { id: :hint, label: "Get a hint", keys: "h" },
   Command { id: :pencil, label: "Turn the pencil on or off", keys: "p" },
   Command { id: :put_down, label: "Put the balloon down", keys: "escape" },
@@ -21,7 +21,7 @@ pub fn handle_key(event: KeyEvent) {
   shortcut = @listener.press(event, commands) else return
   if event.repeat { return }
   match shortcut {
-    :take_back => play.take_back()
+    :take_back => play.undo()
     :hint => play.hint()
     :pencil => play.toggle_pencil()
     :put_down => play.put_down()

@@ -1,8 +1,11 @@
 import test_tabs { BrowserTab, css, open_tab }
 import ./helpers {
-  choose_level, is_pencil_on, open_muted, open_pencil, place_between, place_each, placed,
-  play_solution, sketch_between, sketched, slot, text_of,
+  choose_level, click_at, place, is_pencil_on, open_muted, open_pencil, place_between, place_each,
+  placed, play_solution, sketch_between, sketched, slot, text_of,
 }
+import ./gap { Gap }
+import ./layout { disc_of }
+import ./levels { Level }
 
 with test_tabs
 
@@ -12,6 +15,11 @@ fn sum_of(tab: BrowserTab, target: Str) -> Text {
 }
 
 fn gap_between(sides: Str) -> Text { css("[aria-label^='Gap between {sides},']") }
+
+fn center_of(level: Level, gap: Gap) -> (F64, F64) {
+  center = disc_of(level.net().rim, gap.balloon()).center
+  (center.x, center.y)
+}
 
 test "the pencil goes on and off by its button or its key, and the net shows which" {
   tab = open_muted(:crossroads)
@@ -85,6 +93,60 @@ test "with the pencil off, sketches are faint, and their gaps and sums are put a
   expect tab.count(css("#net [tabindex]")) == 4
   place_between(tab, 53, "the net, 21 and 29")
   expect text_of(tab, "#news").starts_with("53 is too small") and sketched(tab) == "53"
+}
+
+test "a chain stops at six, and rubbing out its second sketch leaves the first and every star" {
+  tab = open_pencil(:crossroads)
+  place_between(tab, 44, "the net, 21 and 29")
+  for _ in 0..5 { place_between(tab, 44, "the net, 21 and 44") }
+  expect sketched(tab) == "44 44 44 44 44 44"
+  place_between(tab, 44, "the net, 21 and 44")
+  expect text_of(tab, "#news") == "The pencil only looks six balloons ahead."
+  expect sketched(tab) == "44 44 44 44 44 44"
+  second = Level.crossroads.net().first_gaps[0].openings()[0]
+  click_at(tab, center_of(:crossroads, second))
+  tab.click("Rub out 44")
+  expect text_of(tab, "#news") == "The 44 is rubbed out, with 4 sketches that relied on it."
+  expect sketched(tab) == "44" and tab.count(sketch_between("the net, 21 and 29")) == 1
+  tab.click("Pencil")
+  play_solution(tab, :crossroads)
+  expect tab.count(css("#stars .earned")) == 3 and sketched(tab) == ""
+}
+
+test "Rub out goes back through the sketches by their turns, and never takes a balloon" {
+  tab = open_muted(:crossroads)
+  place_between(tab, 53, "the net, 21 and 32")
+  tab.press("p")
+  place_each(tab, [(92, "the net, 21 and 29"), (77, "the net, 29 and 32")])
+  tab.press_in(slot(44), "enter")
+  tab.press_in(sketch_between("the net, 21 and 29"), "enter")
+  tab.click("Rub out 77")
+  expect text_of(tab, "#news") == "The 77 is rubbed out." and sketched(tab) == "44"
+  tab.press_in(css("#net [aria-label^='Balloon 53 between']"), "enter")
+  for _ in 0..2 { tab.press("ctrl+z") }
+  expect sketched(tab) == "" and placed(tab) == "21 29 32 53" and tab.is_disabled("Rub out")
+  tab.reload()
+  expect sketched(tab) == "" and tab.is_visible("Take back 53")
+}
+
+test "a real drop on a sketch goes into the real gap, and a take-back rubs out what relied on it" {
+  tab = open_pencil(:crossroads)
+  place_each(tab, [
+    (53, "the net, 21 and 29"), (77, "the net, 21 and 53"), (92, "the net, 21 and 32"),
+  ])
+  tab.click("Pencil")
+  place(tab, 44, center_of(:crossroads, Level.crossroads.net().first_gaps[0].openings()[0]))
+  expect placed(tab) == "21 29 32 44" and sketched(tab) == "77 92"
+  tab.reload()
+  expect placed(tab) == "21 29 32 44" and not is_pencil_on(tab)
+  tab.press("p")
+  expect tab.attribute(sketch_between("the net, 21 and 44"), "aria-label")?.first_bytes(9)
+    == "Sketch 77"
+  expect tab.attribute(sketch_between("the net, 21 and 32"), "aria-label")?.first_bytes(9)
+    == "Sketch 92"
+  tab.press("p")
+  tab.click("Take back 44")
+  expect placed(tab) == "21 29 32" and sketched(tab) == "92"
 }
 
 test "dead ends and hints ignore sketches" {

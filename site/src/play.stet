@@ -5,7 +5,7 @@ import ./attempt { Attempt }
 import ./gap { Gap }
 import ./levels { Level }
 import ./logbook { Logbook, read_logbook }
-import ./sketch { outlined }
+import ./sketch { Sketch, outlined }
 import ./sound
 import ./viewport
 import ./words { News }
@@ -30,6 +30,10 @@ pub var aimed: Gap? = none
 
 // The gap that was last chosen or tried, which may have been filled since.
 pub var studied: Gap? = none
+
+// The gap that was chosen since the pencil last did anything. Writing over a sketch doesn't choose
+// it.
+var chosen: Gap? = none
 
 pub live game = @attempt.game
 pub live rim = @game.net.rim
@@ -62,6 +66,10 @@ pub live retractable: Gap? = if @studied is some(gap) and @game.net.filled.has(g
 } else {
   @game.net.filled.last()
 }
+
+// Rub out applies to the sketch that was chosen, or else to the latest.
+pub live erasable: Sketch? = @sketches.first_where(sketch => sketch.gap == @chosen)
+  else @sketches.last()
 
 // A level that was left half filled goes on from there.
 pub fn open(level: Level) {
@@ -98,6 +106,7 @@ fn show(next: Attempt) {
   @news = :nothing
   @aimed = none
   @studied = none
+  @chosen = none
   viewport.show_all()
 }
 
@@ -119,14 +128,20 @@ pub fn put_down() {
 
 pub fn aim(gap: Gap?) { @aimed = gap }
 
-pub fn study(gap: Gap?) { @studied = gap }
+pub fn study(gap: Gap?) {
+  @studied = gap
+  @chosen = gap
+}
 
-pub fn toggle_pencil() { @is_penciling = not @is_penciling and @attempt.has_pencil() }
+pub fn toggle_pencil() {
+  @is_penciling = not @is_penciling and @attempt.has_pencil()
+  @chosen = none
+}
 
 // Tries the held balloon in the gap, or sketches it there. If none is held, this only studies the
 // gap.
 pub fn drop_in(gap: Gap) {
-  @studied = gap
+  study(gap)
   number = @held else return
   if @is_penciling { return sketch_in(gap, number) }
   verdict = @attempt.drop(number, gap) else return
@@ -144,10 +159,27 @@ fn sketch_in(gap: Gap, number: Int) {
   stroke = @attempt.sketch(number, gap) else return
   @news = if stroke == :drawn { :sketched(number, gap) } else { :too_far_ahead }
   @aimed = none
+  @chosen = none
   save()
 }
 
-pub fn take_back() {
+// With the pencil on, Take back becomes Rub out.
+pub fn undo() {
+  if @is_penciling { rub_out() } else { take_back() }
+}
+
+fn rub_out() {
+  sketch = @erasable else return
+  size_before = @sketches.size
+  @attempt.rub_out(sketch.gap)
+  @news = :rubbed_out(sketch.number, size_before - @sketches.size - 1)
+  @aimed = none
+  @studied = sketch.gap
+  @chosen = none
+  save()
+}
+
+fn take_back() {
   if @game.is_won() { return }
   gap = @retractable else return
   size_before = @game.hand.size

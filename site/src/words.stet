@@ -15,6 +15,7 @@ pub type News =
   | hinted(Advice)
   | sketched(Int, Gap)
   | too_far_ahead
+  | rubbed_out(Int, others: Int)
 
 const dead_end =
   "Nothing in your hand has a home now. Some balloon fits another gap too, so take it back."
@@ -42,6 +43,8 @@ pub fn News.sentence(self, attempt: Attempt) -> Text {
       "This hand can't be finished from here. Take back the {gap.number()} {between(gap)}."
     :sketched(number, gap) => "{number} is penciled in {between(gap, sketches: attempt.sketches)}."
     :too_far_ahead => "The pencil only looks six balloons ahead."
+    :rubbed_out(number, 0) => "The {number} is rubbed out."
+    :rubbed_out(number, others) => "The {number} is rubbed out, with {others.with_noun("sketch", "sketches")} that relied on it."
   }
 }
 
