@@ -10,6 +10,7 @@ button {
   background: #352c63;
   font-size: 0.875rem;
 }
+button:disabled { color: #8f86b5; opacity: 1; }
 button:enabled:hover { background: #483d80; }
 button[aria-pressed="true"], button[aria-pressed="true"]:enabled:hover { background: var(--pencil); color: var(--ink); }
 

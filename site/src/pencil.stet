@@ -12,6 +12,11 @@ pub view PencilCase() {
     <button class="small plain" aria-pressed={play.is_penciling} on.click={play.toggle_pencil()}>
       <Icon name={icons.pencil}/>"Pencil"
     </button>
+    if play.is_penciling {
+      <button class="small plain" disabled={play.sketches.is_empty()} on.click={play.inflate()}>
+        "Inflate"
+      </button>
+    }
   </div>
 }
 

@@ -1,7 +1,7 @@
 import test_tabs { BrowserTab, css, open_tab }
 import ./helpers {
   choose_level, click_at, place, is_pencil_on, open_muted, open_pencil, place_between, place_each,
-  placed, play_solution, sketch_between, sketched, slot, text_of,
+  placed, play_solution, sketch_between, sketched, slot, text_of, try_in,
 }
 import ./gap { Gap }
 import ./layout { disc_of }
@@ -75,6 +75,12 @@ test "a wrong sketch opens three gaps that use its number, and that follow it wh
   expect sum_of(tab, sketch_between("the net, 21 and 44"))
     == "2 × (−12 + 21 + 44) − 29 = 106 − 29 = ?"
   expect placed(tab) == "21 29 32" and text_of(tab, "#remaining") == "6 to place"
+  tab.click("Inflate")
+  expect text_of(tab, "#news") == "2 balloons fit exactly." and tab.is_disabled("Inflate")
+  tab.click("Pencil")
+  expect not tab.is_visible("Inflate")
+  tab.click("Take back 77")
+  expect placed(tab) == "21 29 32 44"
 }
 
 test "a gap's sides are given lowest first, by the player's numbers" {
@@ -147,6 +153,72 @@ test "a real drop on a sketch goes into the real gap, and a take-back rubs out w
   tab.press("p")
   tab.click("Take back 44")
   expect placed(tab) == "21 29 32" and sketched(tab) == "92"
+}
+
+test "both homes of the 77 can be tried in pencil, and the better one flies with three stars" {
+  tab = open_pencil(:crossroads)
+  place_each(tab, [
+    (44, "the net, 21 and 29"), (77, "the net, 29 and 32"), (77, "the net, 21 and 44"),
+  ])
+  expect sum_of(tab, gap_between("the net, 21 and 77")) == "2 × (−12 + 21 + 77) − 44 = 172 − 44 = ?"
+  expect sum_of(tab, gap_between("the net, 29 and 77")) == "2 × (−12 + 29 + 77) − 32 = 188 − 32 = ?"
+  before = tab.stored(:local, "logbook")
+  tab.click("Inflate")
+  expect text_of(tab, "#news") == "77 is penciled into 2 gaps, and you have 1."
+  expect text_of(tab, "#remaining") == "6 to place" and tab.stored(:local, "logbook") == before
+  expect placed(tab) == "21 29 32" and sketched(tab) == "44 77 77"
+
+  tab.press_in(sketch_between("the net, 29 and 32"), "enter")
+  tab.click("Rub out 77")
+  place_each(tab, [
+    (128, "the net, 21 and 77"),
+    (101, "the net, 29 and 44"),
+    (53, "the net, 21 and 32"),
+    (92, "the net, 21 and 53"),
+  ])
+  tab.click("Inflate")
+  expect tab.is_visible("Up it goes!") and tab.count(css("#stars .earned")) == 3
+  expect tab.count(css(".sketch, .paper, #pencil-case")) == 0 and tab.is_focused("Next net")
+}
+
+test "Inflate stops at the first misfit, which costs its star" {
+  tab = open_pencil(:crossroads)
+  place_each(tab, [
+    (44, "the net, 21 and 29"), (92, "the net, 21 and 32"), (77, "the net, 21 and 44"),
+  ])
+  tab.click("Inflate")
+  expect text_of(tab, "#news")
+    == "92 is too small for the gap between the net, 21 and 32. It needs a lower number."
+  expect text_of(tab, ".misfit.verdict-too_small") == "92" and tab.is_visible("Rub out 77")
+  tab.reload()
+  expect placed(tab) == "21 29 32 44" and sketched(tab) == "92 77"
+  expect text_of(tab, "#remaining") == "5 to place"
+  solution = Level.crossroads.game(0).solution
+  for gap in solution.filled.filter(gap => gap.number() != 44) {
+    try_in(tab, gap.number(), solution.rim, gap)
+  }
+
+  expect text_of(tab, "#stars .earned") == "Every balloon placed | No hints or take-backs"
+}
+
+test "Inflate counts one balloon, announces a dead end, and names the lowest number that's short" {
+  tab = open_pencil(:crossroads)
+  place_each(tab, [(128, "21, 29 and 32"), (128, "the net, 21 and 29"), (77, "the net, 21 and 32")])
+  tab.press("p")
+  place_between(tab, 77, "the net, 29 and 32")
+  tab.press("p")
+  tab.click("Inflate")
+  expect text_of(tab, "#news") == "77 is penciled into 1 gap, and you have 0."
+  for _ in 0..3 { tab.press("ctrl+z") }
+  place_between(tab, 44, "the net, 21 and 29")
+  tab.click("Inflate")
+  expect text_of(tab, "#news") == "1 balloon fits exactly."
+  place_each(tab, [
+    (53, "the net, 21 and 32"), (92, "the net, 21 and 53"), (101, "the net, 29 and 44"),
+  ])
+  expect text_of(tab, "#news") == "101 is penciled in between the net, 29 and 44."
+  tab.click("Inflate")
+  expect text_of(tab, "#news").starts_with("Nothing in your hand has a home now.")
 }
 
 test "dead ends and hints ignore sketches" {

@@ -2,7 +2,7 @@
 import storage
 import tab
 import ./attempt { Attempt }
-import ./gap { Gap }
+import ./gap { Gap, Verdict }
 import ./levels { Level }
 import ./logbook { Logbook, read_logbook }
 import ./sketch { Sketch, outlined }
@@ -146,10 +146,15 @@ pub fn drop_in(gap: Gap) {
   if @is_penciling { return sketch_in(gap, number) }
   verdict = @attempt.drop(number, gap) else return
   @news = :dropped(number, gap)
+  finish_drop(verdict, number)
+}
+
+fn finish_drop(verdict: Verdict, number: Int) {
   @aimed = none
   save()
   sound.play_verdict(verdict, @game.net, number)
   if @game.is_won() {
+    @is_penciling = false
     viewport.show_all()
     sound.play_flight(@game.net)
   }
@@ -161,6 +166,23 @@ fn sketch_in(gap: Gap, number: Int) {
   @aimed = none
   @chosen = none
   save()
+}
+
+pub fn inflate() {
+  last = copy (@sketches.last() else return)
+  count = @sketches.size
+  inflation = @attempt.inflate()
+  @news = match inflation {
+    :all_fit => :inflated(count)
+    :misfit(sketch) => :dropped(sketch.number, sketch.gap)
+    :overdrawn(number) => :overdrawn(number)
+  }
+
+  if inflation is :overdrawn(_) { return }
+  tried = if inflation is :misfit(sketch) { sketch } else { last }
+  @studied = tried.gap
+  @chosen = none
+  finish_drop(tried.gap.judge(tried.number), tried.number)
 }
 
 // With the pencil on, Take back becomes Rub out.

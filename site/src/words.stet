@@ -4,7 +4,7 @@ import ./attempt { Attempt }
 import ./circle { Circle }
 import ./gap { Gap }
 import ./layout { disc_of }
-import ./sketch { Sketch, number_on, sides_in_order }
+import ./sketch { Sketch, number_on, sides_in_order, times_sketched }
 
 // The latest thing to have happened.
 pub type News =
@@ -16,6 +16,8 @@ pub type News =
   | sketched(Int, Gap)
   | too_far_ahead
   | rubbed_out(Int, others: Int)
+  | inflated(Int)
+  | overdrawn(Int)
 
 const dead_end =
   "Nothing in your hand has a home now. Some balloon fits another gap too, so take it back."
@@ -45,6 +47,9 @@ pub fn News.sentence(self, attempt: Attempt) -> Text {
     :too_far_ahead => "The pencil only looks six balloons ahead."
     :rubbed_out(number, 0) => "The {number} is rubbed out."
     :rubbed_out(number, others) => "The {number} is rubbed out, with {others.with_noun("sketch", "sketches")} that relied on it."
+    :inflated(_) if is_stuck(attempt.game) => dead_end
+    :inflated(count) => "{count.with_noun("balloon fits", "balloons fit")} exactly."
+    :overdrawn(number) => describe_shortage(number, attempt)
   }
 }
 
@@ -79,6 +84,12 @@ fn describe_drop(number: Int, gap: Gap) -> Text {
     :too_big => "{number} is too big for the gap {between(gap)}. It needs a higher number."
     :too_small => "{number} is too small for the gap {between(gap)}. It needs a lower number."
   }
+}
+
+fn describe_shortage(number: Int, attempt: Attempt) -> Text {
+  gaps = times_sketched(attempt.sketches, number).with_noun("gap", "gaps")
+  left = attempt.game.hand.count(other => other == number)
+  "{number} is penciled into {gaps}, and you have {left}."
 }
 
 // A real gap has no sketch for a side, and so doesn't need `sketches`.
