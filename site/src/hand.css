@@ -19,8 +19,8 @@ h2 { font-size: 1.35rem; }
   user-select: none;
   -webkit-user-select: none;
 }
-.slot:disabled { opacity: 0.16; filter: grayscale(1); cursor: default; }
-.slot:disabled .bob { animation: none; }
+.slot:disabled { opacity: 1; cursor: default; }
+.slot:disabled .bob { opacity: 0.16; filter: grayscale(1); animation: none; }
 .slot:enabled:hover .bob { scale: 1.08; }
 .slot[aria-pressed="true"] .bob { scale: 1.08; box-shadow: 0 0 0 3px #fff, 0 0 1.2rem 4px var(--gold); }
 
@@ -51,6 +51,23 @@ h2 { font-size: 1.35rem; }
   font-weight: 700;
   line-height: 1.15;
 }
+
+/* How often the balloon is sketched, which still matters once it has been placed. */
+.tally {
+  position: absolute;
+  top: -0.15rem;
+  left: 0;
+  display: flex;
+  align-items: center;
+  padding: 0 0.2rem;
+  border-radius: 0.3rem;
+  background: var(--pencil);
+  color: var(--ink);
+  font-size: 0.75rem;
+  font-weight: 700;
+  line-height: 1.05;
+}
+.tally :global(svg) { width: 0.6rem; height: 0.6rem; }
 
 @keyframes bob { from { translate: 0 2px; } to { translate: 0 -2px; } }
 

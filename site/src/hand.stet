@@ -1,9 +1,11 @@
 // The balloons that are still to be placed.
+import icons { Icon }
 import page { Window }
 import extra/gestures
 import ./balloon { LooseBalloon }
 import ./play
 import ./pointer
+import ./sketch { times_sketched }
 
 pub view Hand() {
   <header>
@@ -19,6 +21,7 @@ pub view Hand() {
 
 view Slot(number: Int) {
   live count = play.game.hand.count(other => other == number)
+  live penciled = times_sketched(play.sketches, number)
   var pointers = gestures.Pointers.new()
 
   // This outlasts the drag, since the browser follows a drag with a click that has to be ignored.
@@ -60,7 +63,7 @@ view Slot(number: Int) {
 
   <button
     class="plain slot"
-    aria-label={if @count > 1 { "Balloon {number}, {@count} left" } else { "Balloon {number}" }}
+    aria-label={slot_label(number, @count, @penciled)}
     aria-pressed={play.held == number}
     disabled={@count == 0}
     on.pointerdown={press(event)}
@@ -77,7 +80,20 @@ view Slot(number: Int) {
       <LooseBalloon number={number}/>
     </span>
     if @count > 1 { <span class="count">"×{@count}"</span> }
+    if @penciled > 0 {
+      <span class="tally"><Icon name={icons.pencil}/>{@penciled}</span>
+    }
   </button>
+}
+
+fn slot_label(number: Int, count: Int, penciled: Int) -> Text {
+  var label = "Balloon {number}"
+  if count > 1 { label.add(", {count} left") }
+  if penciled > 0 {
+    label.add(", penciled into {penciled.with_noun("gap", "gaps")}")
+  }
+
+  label
 }
 
 // True sizes would be too small to read, so the hand only keeps them in order.
