@@ -110,7 +110,8 @@ view GapButton(gap: Gap) {
   }
 
   // The keyboard holds a balloon up to the gap, as a pointer does, so that it can be judged by eye.
-  if @has_focus and play.held is some(number) {
+  // Held up to a sketch's outline, it would give the answer away.
+  if @has_focus and not play.is_penciling and play.held is some(number) {
     <g class="offered" aria-hidden="true"><BalloonOver number={number} gap={gap}/></g>
   }
   <circle

@@ -30,6 +30,7 @@ test "the pencil goes on and off by its button or its key, and the net shows whi
 }
 
 test "First Light and a flown net have no pencil, and P does nothing there" {
+  set_time_limit(120s)
   tab = open_muted(:first_light)
   tab.press("p")
   place_between(tab, 3, "the net, 2 and 2")
@@ -44,6 +45,7 @@ test "First Light and a flown net have no pencil, and P does nothing there" {
 }
 
 test "a hint, a reload, Start over and opening a net turn the pencil off" {
+  set_time_limit(120s)
   (way, left) = each(("hint", "53"), ("reload", "53"), ("open", "53"), ("start over", ""))
   tab = open_pencil(:crossroads)
   place_between(tab, 53, "the net, 21 and 29")
@@ -219,6 +221,72 @@ test "Inflate counts one balloon, announces a dead end, and names the lowest num
   expect text_of(tab, "#news") == "101 is penciled in between the net, 29 and 44."
   tab.click("Inflate")
   expect text_of(tab, "#news").starts_with("Nothing in your hand has a home now.")
+}
+
+// What the page shows and says at each stop of Tab in the net, with a balloon held.
+fn tour(tab: BrowserTab, held: Int) -> List<Text> {
+  tab.press_in(slot(held), "enter")
+  tab.focus("View of the net")
+  List.filled_by(tab.count(css("#net [tabindex]")), _ => {
+    tab.press("tab")
+    label = tab.attribute(css("#net :focus"), "aria-label") else panic("a stop has a name")
+    "{label} | {text_of(tab, "#net text")} | {tab.screen()}"
+  })
+}
+
+fn without_numbers(text: Str) -> Text {
+  var rest = ""
+  for char in text.chars {
+    if not char.is_digit() { rest.push_char(char) }
+  }
+
+  rest
+}
+
+test "right sketches and wrong ones look and read the same, apart from the player's numbers" {
+  set_time_limit(120s)
+  seen = [(44, 77), (77, 44)].map(((first, second)) => {
+    tab = open_tab("/", browser: "{first}")
+    choose_level(tab, :crossroads)
+    tab.press("p")
+    place_each(tab, [(first, "the net, 21 and 29"), (second, "the net, 21 and {first}")])
+    news = without_numbers(text_of(tab, "#news"))
+    stops = tour(tab, 44).map(stop => without_numbers(stop))
+    (news, stops, tab.bounding_boxes(css("#net circle, #net .lit")))
+  })
+
+  expect seen[0] == seen[1] and seen[0].1.size == 10
+}
+
+test "the number that fits a sketched gap is never told" {
+  set_time_limit(120s)
+  tab = open_pencil(:crossroads)
+  place_each(tab, [(53, "21, 29 and 32"), (77, "21, 29 and 53"), (92, "21, 53 and 77")])
+
+  // These fit the three gaps, and none is in the hand.
+  answers = ["176", "420", "1205"]
+  stops = tour(tab, 44)
+  expect stops.size == 13 and stops.all(stop => stop.contains("= ?"))
+  expect not stops.any(stop => answers.any(answer => stop.contains(answer)))
+
+  // The sum that was showing can't outlast the sketches that it used.
+  tab.press("escape")
+  tab.press_in(gap_between("53, 77 and 92"), "enter")
+  for _ in 0..3 {
+    tab.press("ctrl+z")
+    expect not answers.any(answer => tab.screen().contains(answer))
+  }
+}
+
+test "the pencil doesn't hold a balloon up to an outline at its true size" {
+  tab = open_pencil(:crossroads)
+  place_between(tab, 44, "the net, 21 and 29")
+  tab.press_in(slot(44), "enter")
+  tab.focus(sketch_between("the net, 21 and 29"))
+  tab.hover(css("#net"))
+  expect text_of(tab, "#nib") == "44" and tab.count(css("#carried, .offered")) == 0
+  tab.press("p")
+  expect tab.count(css("#nib")) == 0 and tab.count(css("#carried, .offered")) == 2
 }
 
 test "dead ends and hints ignore sketches" {

@@ -6,3 +6,17 @@
   opacity: 0.88;
   pointer-events: none;
 }
+
+#nib {
+  position: fixed;
+  z-index: 1;
+  translate: -50% -50%;
+  padding: 0 0.3rem;
+  border-radius: 0.3rem;
+  background: var(--pencil);
+  color: var(--ink);
+  font-style: italic;
+  font-weight: 700;
+  opacity: 0.88;
+  pointer-events: none;
+}

@@ -119,11 +119,16 @@ pub fn abandon_drag() {
   leave()
 }
 
-// The held balloon is shown at its true size, so that it can be judged by eye.
+// The held balloon is shown at its true size, so that it can be judged by eye. The pencil only
+// carries its number, since a balloon over a sketch's outline would give the answer away.
 pub view CarriedBalloon() {
   number = play.held else return
 
-  if @carry is some(carry) {
+  if play.is_penciling and @carry is some(carry) {
+    <div id="nib" style.left="{carry.center.x}px" style.top="{carry.center.y}px" aria-hidden="true">
+      {number}
+    </div>
+  } else if @carry is some(carry) {
     <div
       id="carried"
       style.left="{carry.center.x}px"
