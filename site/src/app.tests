@@ -1,7 +1,8 @@
 import test_tabs { BrowserTab, css, open_tab, wait }
 import ./helpers {
-  choose_level, click_at, fill_first_net, lower_half, middle, open_muted, open_touch_screen, place,
-  place_between, placed, play_solution, slot, text_of, try_in, upper_left, zoom_in,
+  center_of, choose_level, click_at, fill_first_net, lower_half, middle, open_muted,
+  open_touch_screen, place, place_between, placed, play_solution, sketched, slot, tap_at, text_of,
+  try_in, upper_left, zoom_in,
 }
 import ./levels { Level }
 
@@ -257,5 +258,40 @@ test "on a short phone, every net is large and in view with its hand, which keep
     try_in(tab, number, game.net.rim, gap)
     expect_all_in_view(tab)
     expect tab.bounding_boxes(css(".slot")) == slots
+  }
+}
+
+test "a short phone shows the pencil too, and a double tap makes one sketch" {
+  set_time_limit(120s)
+  tab = open_short_phone(:high_noon)
+  point = each((-200.0, -300.0), center_of(:high_noon, Level.high_noon.net().first_gaps[0]))
+  before = tab.bounding_box(css("#net .air"))
+  tab.tap("Pencil")
+  tab.tap(slot(188))
+  for _ in 0..2 { tap_at(tab, point) }
+  wait(1s)
+  expect sketched(tab) == "188" and tab.bounding_box(css("#net .air")) == before
+  expect text_of(tab, "#news") == "188 is penciled in between the net, 12 and 17."
+  expect text_of(tab, ".working p") == "2 × (−7 + 12 + 17) − 20 | = 44 − 20 = ?"
+  expect_all_in_view(tab)
+  tools = tab.bounding_box(css("#pencil-case"))
+  expect tools.x >= 0.0 and tools.y >= 0.0 and tools.y + tools.height <= 640.0
+}
+
+test "in any window, Pencil and Inflate keep clear of the net, the panels and the zoom buttons" {
+  set_time_limit(120s)
+  tab = open_muted(:high_noon)
+  tab.press("p")
+  for (width, height) in [
+    (320, 568), (360, 640), (568, 320), (844, 390), (820, 1180), (1366, 650),
+  ] {
+    tab.resize(width, height)
+    (tools, rim) = (tab.bounding_box(css("#pencil-case")), tab.bounding_box(css("#net .air")))
+    radius = rim.width / 2.0
+    (x, y) = (rim.x + radius, rim.y + radius)
+    nearest = (x.clamp(tools.x, tools.x + tools.width), y.clamp(tools.y, tools.y + tools.height))
+    expect (nearest.0 - x).hypot(nearest.1 - y) > radius
+    others = tab.bounding_boxes(css(".panel, .zoomable-buttons, #net .tag"))
+    expect not others.any(other => other.overlaps(tools))
   }
 }

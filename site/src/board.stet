@@ -91,8 +91,8 @@ view Ring(circle: Circle, is_far: Bool = false) {
   </g>
 }
 
-// A pointer can click anywhere in a gap. This dot marks it, and is its button for the keyboard. With
-// the pencil on, a sketch is the button for its gap.
+// A pointer can click anywhere in a gap. This dot marks it, and is its button for the keyboard.
+// With the pencil on, a sketch is the button for its gap.
 view GapButton(gap: Gap) {
   live room = disc_of(play.rim, gap.balloon())
   live penciled = penciled_on(play.sketches, gap.balloon())

@@ -2,6 +2,7 @@
 import test_tabs { BrowserTab, css, open_blank_tab, open_tab, wait }
 import ./circle { Circle }
 import ./gap { Gap }
+import ./layout { disc_of }
 import ./levels { Level }
 import ./words { whereabouts }
 
@@ -96,6 +97,11 @@ pub fn sketch_between(sides: Str) -> Text {
 pub fn sketched(tab: BrowserTab) -> Text { tab.texts(css("#net .sketch text")).join(" ") }
 
 pub fn is_pencil_on(tab: BrowserTab) -> Bool { tab.attribute("Pencil", "aria-pressed") == "true" }
+
+pub fn center_of(level: Level, gap: Gap) -> (F64, F64) {
+  center = disc_of(level.net().rim, gap.balloon()).center
+  (center.x, center.y)
+}
 
 pub fn try_in(tab: BrowserTab, number: Int, rim: Circle, gap: Gap) {
   tab.press_in(slot(number), "enter")

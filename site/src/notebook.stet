@@ -38,7 +38,12 @@ view Working(gap: Gap, is_filled: Bool) {
 
   <div class="working">
     <p>
-      "2 × (" <Term circle={terms[0]}/> " + " <Term circle={terms[1]}/> " + " <Term circle={terms[2]}/>
+      "2 × ("
+      <Term circle={terms[0]}/>
+      " + "
+      <Term circle={terms[1]}/>
+      " + "
+      <Term circle={terms[2]}/>
       ") − " <Term circle={gap.far} is_far={true}/>
     </p>
     <p>

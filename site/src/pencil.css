@@ -1,4 +1,14 @@
-#pencil-case { position: absolute; z-index: 1; left: 1.5rem; bottom: 1.25rem; display: flex; gap: 0.25rem; }
+/* On a narrow stage, Inflate goes above Pencil to leave the zoom buttons their corner. */
+#pencil-case {
+  position: absolute;
+  z-index: 1;
+  left: 1.5rem;
+  bottom: 1.4rem;
+  display: flex;
+  flex-wrap: wrap-reverse;
+  gap: 0.25rem;
+  max-width: calc(100% - 8.25rem);
+}
 button {
   display: inline-flex;
   align-items: center;

@@ -1,10 +1,8 @@
 import test_tabs { BrowserTab, css, open_tab }
 import ./helpers {
-  choose_level, click_at, place, is_pencil_on, open_muted, open_pencil, place_between, place_each,
-  placed, play_solution, sketch_between, sketched, slot, text_of, try_in,
+  center_of, choose_level, click_at, place, is_pencil_on, open_muted, open_pencil, place_between,
+  place_each, placed, play_solution, sketch_between, sketched, slot, text_of, try_in,
 }
-import ./gap { Gap }
-import ./layout { disc_of }
 import ./levels { Level }
 
 with test_tabs
@@ -15,11 +13,6 @@ fn sum_of(tab: BrowserTab, target: Str) -> Text {
 }
 
 fn gap_between(sides: Str) -> Text { css("[aria-label^='Gap between {sides},']") }
-
-fn center_of(level: Level, gap: Gap) -> (F64, F64) {
-  center = disc_of(level.net().rim, gap.balloon()).center
-  (center.x, center.y)
-}
 
 test "the pencil goes on and off by its button or its key, and the net shows which" {
   tab = open_muted(:crossroads)

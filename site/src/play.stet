@@ -46,6 +46,7 @@ pub live board = if @is_penciling { outlined(@game.net, @sketches) } else { @gam
 pub live shown: Gap? = [@aimed, @studied]
   .filter_map(gap => gap)
   .first_where(gap => @board.is_open(gap) or @board.filled.has(gap))
+
 pub live hinted: Gap? = if @news is :hinted(advice) { advice.gap() } else { none }
 
 // The first net is filled by eye, and the pattern is the reward.
@@ -68,8 +69,8 @@ pub live retractable: Gap? = if @studied is some(gap) and @game.net.filled.has(g
 }
 
 // Rub out applies to the sketch that was chosen, or else to the latest.
-pub live erasable: Sketch? = @sketches.first_where(sketch => sketch.gap == @chosen)
-  else @sketches.last()
+pub live erasable: Sketch? =
+  @sketches.first_where(sketch => sketch.gap == @chosen) else @sketches.last()
 
 // A level that was left half filled goes on from there.
 pub fn open(level: Level) {

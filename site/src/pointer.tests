@@ -1,8 +1,8 @@
 import test_tabs { BoundingBox, BrowserTab, css, open_tab, wait }
 import ./helpers {
-  choose_level, double_click_at, fill_first_net, lower_half, lower_left, lower_right, middle,
-  open_muted, open_touch_screen, place, placed, slot, tap_at, text_of, upper_left, upper_right,
-  zoom_in,
+  center_of, choose_level, open_pencil, sketched, double_click_at, fill_first_net, lower_half,
+  lower_left, lower_right, middle, open_muted, open_touch_screen, place, placed, slot, tap_at,
+  text_of, upper_left, upper_right, zoom_in,
 }
 import ./layout { disc_of }
 import ./levels { Level }
@@ -329,5 +329,58 @@ test "at any zoom, a double click on a balloon only zooms, though another is hel
     press(tab, (-35.0, 30.0), is_finger, [100ms, 1s])
     expect text_of(tab, "#news") == "Now choose a gap for the 3."
     expect tab.bounding_box(css("#net .air")).width != before.width
+  }
+}
+
+test "a mouse or a finger can drag a number into a gap, into one that it opens, and onto it" {
+  set_time_limit(120s)
+  is_finger = each(false, true)
+  tab = if is_finger { open_touch_screen() } else { open_tab("/") }
+  choose_level(tab, :crossroads)
+  tab.click("Pencil")
+  first = Level.crossroads.net().first_gaps[0]
+
+  // A finger carries its balloon 56 pixels above itself.
+  lift = 56.0 * 1000.0 / tab.bounding_box(css("#net .air")).width
+  for (number, gap) in [(53, first), (77, first.openings()[0]), (92, first)] {
+    (x, y) = center_of(:crossroads, gap)
+    if is_finger {
+      tab.finger_down(slot(number), 25.0, 25.0)
+      tab.finger_move(css("#net"), x, y + lift)
+      tab.finger_up()
+    } else {
+      drag_over(tab, number, (x, y))
+      tab.pointer_up()
+    }
+  }
+
+  expect sketched(tab) == "92 77" and placed(tab) == "21 29 32"
+}
+
+test "a sketch is drawn where its gap's balloon would be, and can be pointed at to its edge" {
+  tab = open_pencil(:crossroads)
+  (x, y) = center_of(:crossroads, Level.crossroads.net().first_gaps[0])
+  place(tab, 128, (x, y))
+  (net, outline) = (tab.bounding_box(css("#net .air")), tab.bounding_box(css(".sketch .shade")))
+  expect outline.width.is_near(net.width * 12.0 / 44.0, 1.0)
+  expect (outline.y + outline.height).is_near(net.y + net.height, 1.0)
+
+  // Its radius is 136.
+  tab.point_at(css("#net"), x - 130.0, y)
+  expect text_of(tab, ".working p") == "2 × (−12 + 21 + 29) − 32 | = 76 − 32 = ?"
+  tab.point_at(css("#net"), x - 142.0, y)
+  expect text_of(tab, ".working p") == "2 × (−12 + 21 + 128) − 29 | = 274 − 29 = ?"
+}
+
+test "a dragged number doesn't land behind the pencil's buttons" {
+  tab = open_pencil(:crossroads)
+  zoom_in(tab, 1)
+  tools = tab.bounding_box(css("#pencil-case"))
+  for (y, numbers) in [(tools.y + 2.0, ""), (tools.y - 2.0, "44")] {
+    tab.hover(slot(44))
+    tab.pointer_down()
+    tab.point_at(css("main"), tools.x + 60.0, y)
+    tab.pointer_up()
+    expect sketched(tab) == numbers
   }
 }

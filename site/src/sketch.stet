@@ -5,14 +5,14 @@ import ./net { Net, has_opened }
 
 pub const longest_chain = 6
 
-// A sketch takes the room of the balloon that fits its gap, whatever its number. So the gaps that it
-// opens are the true ones, and they stay put when its number changes.
+// A sketch takes the room of the balloon that fits its gap, whatever its number. So the gaps that
+// it opens are the true ones, and they stay put when its number changes.
 pub data Sketch { gap: Gap, number: Int }
 
 // The gap has been opened, by the net or by one of the sketches, and neither has anything in it.
 pub spec fn is_blank(net: Net, sketches: [Sketch], gap: Gap) -> Bool {
   (has_opened(net.first_gaps, net.filled, gap)
-    or sketches.any(parent => is_opening(parent.gap, gap)))
+      or sketches.any(parent => is_opening(parent.gap, gap)))
     and not net.filled.has(gap)
     and not sketches.any(sketch => sketch.gap == gap)
 }

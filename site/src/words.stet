@@ -46,7 +46,8 @@ pub fn News.sentence(self, attempt: Attempt) -> Text {
     :sketched(number, gap) => "{number} is penciled in {between(gap, sketches: attempt.sketches)}."
     :too_far_ahead => "The pencil only looks six balloons ahead."
     :rubbed_out(number, 0) => "The {number} is rubbed out."
-    :rubbed_out(number, others) => "The {number} is rubbed out, with {others.with_noun("sketch", "sketches")} that relied on it."
+    :rubbed_out(number, others) =>
+      "The {number} is rubbed out, with {others.with_noun("sketch", "sketches")} that relied on it."
     :inflated(_) if is_stuck(attempt.game) => dead_end
     :inflated(count) => "{count.with_noun("balloon fits", "balloons fit")} exactly."
     :overdrawn(number) => describe_shortage(number, attempt)
