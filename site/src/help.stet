@@ -47,6 +47,13 @@ pub view Help(on.close) {
         "Take back returns your latest balloon, or one that you've chosen. A misfit costs one "
         "of a net's three stars, and hints or take-backs cost another."
       </p>
+      <p>
+        <strong>"Plan in pencil. "</strong>
+        "From the second net on, Pencil makes each drop a sketch, which costs nothing and opens "
+        "three gaps of its own, up to six balloons ahead. Their sums use your numbers, and nothing "
+        "says whether those are right. Rub out removes a sketch. Inflate drops them all as real "
+        "balloons, earliest first, and stops at a misfit."
+      </p>
       <shortcuts.Sheet commands={commands}/>
       <button class="primary" on.click={on.close()}>"Back to the net"</button>
     </div>

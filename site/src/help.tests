@@ -68,3 +68,10 @@ test "a key that's held does just what one press does" {
 
   expect screens[0] == screens[1]
 }
+
+test "the instructions explain the pencil, and list its key" {
+  tab = open_tab("/")
+  tab.click("How to play")
+  expect tab.is_visible("Turn the pencil on or off")
+  for word in ["Plan in pencil.", "Rub out", "Inflate"] { expect tab.has_text(css("dialog"), word) }
+}
