@@ -1,6 +1,6 @@
 import test_tabs { BrowserTab, css, open_tab, wait }
 import ./helpers {
-  center_of, choose_level, click_at, fill_first_net, lower_half, middle, open_muted,
+  center_of, choose_level, click_at, fill_first_net, lower_half, middle, open_muted, open_pencil,
   open_touch_screen, place, place_between, placed, play_solution, sketched, slot, tap_at, text_of,
   try_in, upper_left, zoom_in,
 }
@@ -117,6 +117,14 @@ test "a balloon is drawn at its true place and size" {
 test "random clicks and keys never break the page" {
   set_time_limit(120s)
   open_tab("/").run_random_steps(80)
+}
+
+test "random clicks and keys never break a page that has sketches" {
+  set_time_limit(120s)
+  tab = open_pencil(:crossroads)
+  place_between(tab, 53, "the net, 21 and 29")
+  place_between(tab, 77, "the net, 21 and 53")
+  tab.run_random_steps(80)
 }
 
 fn is_in_frame(tab: BrowserTab, selector: Str) -> Bool {

@@ -1,5 +1,8 @@
 import test_tabs { BrowserTab, css, open_tab }
-import ./helpers { choose_level, open_muted, place_between, placed, play_solution, text_of }
+import ./helpers {
+  choose_level, is_pencil_on, open_muted, open_pencil, place_between, placed, play_solution,
+  sketched, text_of,
+}
 
 with test_tabs
 
@@ -132,4 +135,39 @@ test "catching up doesn't undo moves that couldn't be saved" {
 
   tab.show()
   expect placed(tab) == "2 2 3 3"
+}
+
+test "two tabs share a net's sketches, and each keeps its own pencil" {
+  set_time_limit(120s)
+  (first, second) = (open_pencil(:crossroads), open_tab("/"))
+  place_between(first, 53, "the net, 21 and 29")
+  expect sketched(second) == "53" and not is_pencil_on(second)
+  second.press("p")
+  place_between(second, 77, "the net, 21 and 53")
+  place_between(first, 92, "the net, 21 and 32")
+  expect sketched(first) == "53 77 92" and sketched(second) == "53 77 92"
+  second.press("ctrl+z")
+  second.press("p")
+  place_between(second, 44, "the net, 21 and 29")
+  expect sketched(first) == "77" and is_pencil_on(first)
+  first.click("Inflate")
+  expect placed(second) == "21 29 32 44 77" and sketched(second) == ""
+}
+
+test "a net that flies in another tab takes this tab's pencil away" {
+  set_time_limit(120s)
+  (first, second) = (open_pencil(:dewfall), open_tab("/"))
+  play_solution(second, :dewfall)
+  expect first.is_visible("Up it goes!") and first.count(css(".paper")) == 0
+  second.click("New hand")
+  expect not is_pencil_on(first)
+}
+
+test "each net keeps its own sketches while another is played" {
+  tab = open_pencil(:crossroads)
+  place_between(tab, 53, "the net, 21 and 29")
+  choose_level(tab, :dewfall)
+  expect sketched(tab) == "" and not is_pencil_on(tab)
+  choose_level(tab, :crossroads)
+  expect sketched(tab) == "53"
 }
