@@ -7,7 +7,8 @@ import ./gap { Gap, Verdict, is_place_of }
 import ./levels { Level }
 import ./net { is_open_after }
 import ./sketch {
-  Sketch, are_grounded, chain_to, has_room, longest_chain, lowest_overdrawn, standing,
+  Sketch, are_grounded, is_blank, are_survivors, is_overdrawn, chain_to, has_room, longest_chain,
+  lowest_overdrawn, standing,
 }
 
 pub table Star | label: Str {
@@ -70,18 +71,35 @@ pub fn Attempt.drop(edit self, number: Int, gap: Gap) -> Verdict? {
     @game == before
   }
 
+  claim if result is some(verdict) { (verdict == :fits) == is_right(Sketch { gap, number }) }
   claim @has_missed == (old @has_missed or result == :too_big or result == :too_small)
   claim @has_had_help == old @has_had_help
 
+  // A fit replaces just the sketch in its gap, unless the net flies.
+  claim if result != :fits {
+    @sketches == old @sketches
+  } else if @game.hand.is_empty() {
+    @sketches.is_empty()
+  } else {
+    @sketches == (old @sketches).filter(sketch => sketch.gap != gap)
+  }
+
   verdict = try @game.drop(number, gap)
-  if verdict != :fits { @has_missed = true }
-  @sketches = if @game.is_won() { [] } else { standing(@game.net, @sketches) }
+  if verdict != :fits {
+    @has_missed = true
+  } else if @game.is_won() {
+    @sketches.clear()
+  } else {
+    @sketches.retain(sketch => sketch.gap != gap)
+  }
+
   verdict
 }
 
 pub fn Attempt.take_back(edit self, gap: Gap) {
   claim is_taken_back(gap, old @game.net, @game.net)
   claim @has_had_help and @has_missed == old @has_missed
+  claim are_survivors(@game.net, old @sketches, @sketches)
 
   @game.take_back(gap)
   @sketches = standing(@game.net, @sketches)
@@ -96,6 +114,19 @@ pub type Stroke = drawn | too_far_ahead
 // Returns none if there's no pencil, no such number was dealt, or there's no such gap.
 pub fn Attempt.sketch(edit self, number: Int, gap: Gap) -> Stroke? {
   claim is_same_play(self, old self)
+
+  // Any balloon in the hand can be sketched in any blank gap, right or wrong, but for a long chain.
+  spec is_offered = old @game.hand.has(number) and is_blank(old @game.net, old @sketches, gap)
+  claim if is_offered and @level != :first_light { result is not none }
+  claim if result != :drawn {
+    @sketches == old @sketches
+  } else if (old @sketches).any(sketch => sketch.gap == gap) {
+    @sketches.size == old @sketches.size and every i, before in old @sketches {
+      @sketches[i] == if before.gap == gap { Sketch { gap, number } } else { before }
+    }
+  } else {
+    @sketches == old @sketches + [Sketch { gap, number }]
+  }
 
   if not @has_pencil() or not @game.dealt_numbers().has(number) { return none }
   if @sketches.find_where(sketch => sketch.gap == gap) is some(turn) {
@@ -112,6 +143,7 @@ pub fn Attempt.sketch(edit self, number: Int, gap: Gap) -> Stroke? {
 // Removes a gap's sketch, along with all those that relied on it.
 pub fn Attempt.rub_out(edit self, gap: Gap) {
   claim is_same_play(self, old self)
+  claim are_survivors(@game.net, (old @sketches).filter(sketch => sketch.gap != gap), @sketches)
 
   @sketches = standing(@game.net, @sketches.filter(sketch => sketch.gap != gap))
 }
@@ -127,19 +159,57 @@ pub type Inflation = all_fit | misfit(Sketch) | overdrawn(Int)
 
 // Drops the sketches with the player's own move, earliest first, until one doesn't fit.
 pub fn Attempt.inflate(edit self) -> Inflation {
+  spec plan = old @sketches
+  claim (result is :overdrawn(_)) == any number: Int { is_overdrawn(plan, old @game.hand, number) }
+  claim if result is :overdrawn(_) { self == old self }
+
+  // Otherwise the net gains the sketches before the first misfit, in their order, and the rest
+  // stay.
+  spec fitted = plan.find_where(sketch => not is_right(sketch)) else plan.size
+  claim if result is not :overdrawn(_) {
+    @game.net.filled == old @game.net.filled + plan[..fitted].map(sketch => sketch.gap)
+      and (@game.hand.is_empty() or @sketches == plan[fitted..])
+      and if fitted < plan.size { result == :misfit(plan[fitted]) } else { result == :all_fit }
+  }
+
+  claim @has_missed == (old @has_missed or result is :misfit(_))
+  claim @has_had_help == old @has_had_help
+
   if lowest_overdrawn(@sketches, @game.hand) is some(number) { return :overdrawn(number) }
-  for sketch in copy @sketches {
+  for done, sketch in copy @sketches {
+    invariant plan[..done].all(is_right)
+    invariant @game.net.filled == old @game.net.filled + plan[..done].map(fit => fit.gap)
+    invariant @game.hand.is_empty() or @sketches == plan[done..]
+
     verdict = @drop(sketch.number, sketch.gap)
       else panic("the earliest sketch is in an open gap, and its balloon is in the hand")
     if verdict != :fits { return :misfit(sketch) }
+
+    // No later sketch shares this one's gap, so the drop has removed no other.
+    prove every later in plan[done + 1..] { later.gap != sketch.gap }
+    proof only_first_goes(plan[done..], sketch.gap)
   }
 
   :all_fit
 }
 
+proof fn only_first_goes(sketches: [Sketch], gap: Gap) {
+  require sketches.size > 0 and sketches[0].gap == gap
+  require every later in sketches[1..] { later.gap != gap }
+  claim sketches.filter(sketch => sketch.gap != gap) == sketches[1..]
+
+  prove sketches == [sketches[0]] + sketches[1..]
+  prove sketches[1..].filter(sketch => sketch.gap != gap) == sketches[1..]
+}
+
+spec fn is_right(sketch: Sketch) -> Bool {
+  gap = sketch.gap
+  sketch.number == 2 * (gap.a.number + gap.b.number + gap.c.number) - gap.far.number
+}
+
 pub fn Attempt.hint(edit self) -> Advice? {
   claim if result is some(advice) { can_follow(@game, advice) } else { @game.hand.is_empty() }
-  claim @game == old @game and @has_missed == old @has_missed
+  claim @game == old @game and @has_missed == old @has_missed and @sketches == old @sketches
   claim @has_had_help == (old @has_had_help or result is not none)
 
   hint = try advise(@game)

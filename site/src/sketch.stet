@@ -1,6 +1,6 @@
 // Numbers that are penciled into gaps. Nothing here asks whether one fits.
 import ./circle { Circle }
-import ./gap { Gap, is_opening }
+import ./gap { Gap, fills, is_opening }
 import ./net { Net, has_opened }
 
 pub const longest_chain = 6
@@ -31,14 +31,28 @@ pub fn has_room(net: Net, sketches: [Sketch], gap: Gap) -> Bool {
 
 // The sketches that still have a gap, once a balloon or a sketch has come or gone.
 pub fn standing(net: Net, sketches: [Sketch]) -> List<Sketch> {
+  proved require sketches.all_distinct(sketch => sketch.gap)
   claim are_grounded(net, result)
+  claim are_survivors(net, sketches, result)
 
   var kept = List<Sketch>()
-  for sketch in sketches {
+  for done, sketch in sketches {
+    invariant are_survivors(net, sketches[..done], kept)
+
     if has_room(net, kept, sketch.gap) { kept.push(sketch) }
   }
 
   kept
+}
+
+// Nothing new is sketched. A sketch stays if its gap is open in the net, or if the sketch that
+// opened it stays. By `are_grounded`, the rest can't.
+pub spec fn are_survivors(net: Net, before: [Sketch], after: [Sketch]) -> Bool {
+  (every sketch in after { before.has(sketch) }) and every i, sketch in before {
+    is_supported = has_opened(net.first_gaps, net.filled, sketch.gap)
+      or before[..i].any(parent => after.has(parent) and is_opening(parent.gap, sketch.gap))
+    if is_supported and not net.filled.has(sketch.gap) { after.has(sketch) }
+  }
 }
 
 // How many sketches lead to the gap, each in a gap that the one before it opened.
@@ -68,6 +82,12 @@ pub fn penciled_on(sketches: [Sketch], circle: Circle) -> Int? {
 
 // An outline's own number is the answer to its gap, so the page only ever tells this one.
 pub fn number_on(sketches: [Sketch], circle: Circle) -> Int {
+  claim if sketches.any(sketch => fills(circle, sketch.gap)) {
+    sketches.any(sketch => fills(circle, sketch.gap) and sketch.number == result)
+  } else {
+    result == circle.number
+  }
+
   penciled_on(sketches, circle) else circle.number
 }
 
