@@ -197,9 +197,6 @@ proof fn only_first_goes(sketches: [Sketch], gap: Gap) {
   require sketches.size > 0 and sketches[0].gap == gap
   require every later in sketches[1..] { later.gap != gap }
   claim sketches.filter(sketch => sketch.gap != gap) == sketches[1..]
-
-  prove sketches == [sketches[0]] + sketches[1..]
-  prove sketches[1..].filter(sketch => sketch.gap != gap) == sketches[1..]
 }
 
 spec fn is_right(sketch: Sketch) -> Bool {
