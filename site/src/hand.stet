@@ -57,7 +57,7 @@ view Slot(number: Int) {
     if play.held == number and play.hinted is none { return play.put_down() }
     play.pick(number)
     if is_from_keyboard {
-      Window.focus_match(if play.hinted is none { ".gap" } else { ".gap.hinted" }, 0)
+      Window.focus_match(if play.hinted is none { ".gap" } else { "#net .hinted" }, 0)
     }
   }
 

@@ -282,6 +282,19 @@ test "the pencil doesn't hold a balloon up to an outline at its true size" {
   expect tab.count(css("#nib")) == 0 and tab.count(css("#carried, .offered")) == 2
 }
 
+test "the keyboard goes to a hinted gap that has a sketch, and keeps its place as the pencil goes" {
+  tab = open_pencil(:crossroads)
+  place_each(tab, [(92, "the net, 21 and 29"), (53, "the net, 21 and 32")])
+  tab.press("h")
+  tab.press("p")
+  tab.press_in(slot(44), "enter")
+  expect tab.is_focused(sketch_between("the net, 21 and 29"))
+  tab.press("p")
+  expect tab.is_focused(gap_between("the net, 21 and 29"))
+  tab.press("tab")
+  expect tab.count(css(".offered")) == 1
+}
+
 test "dead ends and hints ignore sketches" {
   tab = open_pencil(:crossroads)
   place_between(tab, 128, "21, 29 and 32")
