@@ -11,13 +11,22 @@ only been tried in Chromium.
     stet prove --thorough             # proves the claims
     stet test --thorough --scripts    # runs the tests, which need Node 22.15 and Chromium
 
+## Open questions
+
+- With the pencil off, play is as it was, so the held balloon has its true size and can be held up
+  to a faint sketch's outline. The page says nothing, but a keen eye can compare the two. Should the
+  outlines be hidden while a balloon is held?
+- A net that has flown before has the pencil again once it's reopened or dealt a new hand. Is that
+  what "any unflown net" means?
+
 ## How to play
 
 - Drag a balloon into a gap, or choose the balloon and then the gap. Scroll or pinch to zoom.
 - A double click or double tap zooms too, unless it drops a balloon. Then it's that one drop and
   nothing more. A zoomed net is framed in rope, and a drop only lands in a part of it that shows.
-- Tab goes through the gaps, showing the held balloon in each at its true size, and then through the
-  placed balloons. Enter or Space chooses one. Holding either, or a shortcut, counts as one press.
+- Tab goes through the gaps, showing the held balloon in each at its true size unless the pencil is
+  on, and then through the placed balloons. Enter or Space chooses one. Holding either, or a
+  shortcut, counts as one press.
 - The first net is filled by eye. After that, pointing at a gap shows the sum that gives its number.
 - From the fourth net on, a number can fit two gaps, and only one of them opens a home for a smaller
   balloon.
@@ -30,7 +39,7 @@ only been tried in Chromium.
   net has flown, **New hand** deals it another, apart from the first, which has only one. Tabs on
   the same net share its game. A reload opens the net last played in any tab.
 - At 360 by 640, every net is at least 270 pixels wide while it's played, and is in view with the
-  sum, the hand and the verdict. The buttons below them may need a scroll.
+  sum, the hand, the verdict and Pencil. The buttons below them may need a scroll.
 - If the saved games can't be read, the sky starts empty, and the page says so until a game has next
   been saved. That save keeps the old text under "logbook.unread". A tab that has already read the
   games keeps them instead, and saves them again at its next move.
@@ -75,18 +84,21 @@ numbers too, so rounding never decides a fit.
 | No balloon is lost or made up | No move changes the deal. After any drops and take-backs, the hand and the net hold just the numbers that were dealt. Each balloon went into a gap that was open. A take-back returns the chosen balloon, those that relied on it, and no others (attempt.stet, game.stet, net.stet). | Which balloon the Take back button chooses, and the counts that the page shows. |
 | Help is honest | A game counts as a dead end just when balloons are left and none fits an open gap. A hint is always a move that can be made (advice.stet, attempt.stet). | The page announces a dead end. Following hints wins the game, and a hint only says that a hand can't be finished when that's so. |
 | Stars are earned | There's no star until the hand is empty. A misfit costs one, a hint or a take-back costs another, and no other move costs any (attempt.stet). Recording a game keeps that net's best stars, and leaves the other nets alone (logbook.stet). | The stars that the page shows. |
-| A saved game comes back | Saving an attempt and resuming it at the same level gives the same deal, with the same balloons in the same gaps and the same stars lost. Whatever was saved, the game that's resumed has no balloon that wasn't dealt, or that went into a gap that wasn't open (attempt.stet). | The page saves after every move, and opens the right entry. The trip through JSON and the browser's storage, with one tab or two. |
+| A saved game comes back | Saving an attempt and resuming it at the same level gives the same deal, with the same balloons in the same gaps and the same stars lost. Whatever was saved, the game that's resumed has no balloon that wasn't dealt, or that went into a gap that wasn't open (attempt.stet). | The page saves after every move, and opens the right entry. The trip through JSON and the browser's storage, with one tab or two. That sketches come back too. |
+| The pencil is free | Sketching and rubbing out never change the hand, the net or the stars. A sketch adds itself or changes one number, and each has an empty gap of its own, which the net or an earlier sketch opened. A fit removes only the sketch in its gap, unless the net flies, and a misfit or a hint removes none. Rubbing out and taking back remove only the chosen sketch and those that lose their gap (attempt.stet, sketch.stet). | The limit of six. Which sketch Rub out chooses, and that the page sketches or drops as the pencil says. The counts in the hand. |
+| Inflating is dropping | If a number is sketched more often than the hand holds it, nothing changes. Otherwise just the sketches before the first wrong one become balloons, in order, and the rest stay unless the net flies. It counts as a misfit just when one is wrong, and never as help (attempt.stet). | The sentences, and the number that they name. The result equals that of the same drops made one at a time. |
+| The pencil gives nothing away | The function that gives a circle's number gives the player's own for a sketch (sketch.stet). | The page uses that everywhere, and right and wrong sketches look and read alike. |
 
 The proofs stop at plain values. None covers a view, or the handlers in play.stet and pointer.stet
 that turn a click into a move, so the tests play all twelve nets on the page and read them back. The
 notebook's sums, the lace, dragging, double clicks, the notice of unreadable games and the layout are
-only tested. No test listens to the sound or reads pixels, so the rope's look, and that no star shows
-through the net, were checked by eye.
+only tested. No test listens to the sound or reads pixels, so the look of the rope and of the
+sketches, and that no star shows through the net, were checked by eye. A sketch plays no sound.
 
 The proofs are about calls that return, so they don't rule out an overflow, which the levels' small
 numbers are far from. That a level's four circles can all touch is checked at run time, each time
 that its net is laid out, and is tested for all twelve. That a hint can be found until the game is won
-is checked on every call.
+is checked on every call, and so is that Inflate has an open gap and a balloon for each of its drops.
 
 ## The code
 
@@ -94,15 +106,19 @@ It's all in site/src, with each file's tests and styles beside it.
 
 | Part | Files |
 |-|-|
-| The proved rules | circle, gap, net, game, attempt |
+| The proved rules | circle, gap, net, game, sketch, attempt |
 | The proof that balloons don't overlap | packing |
 | Plain functions, with some claims | dealer, levels, advice, logbook, words |
 | Plain functions for drawing | layout, lace |
 | State and input | play, pointer, echo, viewport, sound |
-| Views | app, masthead, board, hand, controls, notebook, flight, fleet, help, balloon, rigging, scenery |
+| Views | app, masthead, board, hand, controls, pencil, notebook, flight, fleet, help, balloon, rigging, scenery |
 
-A saved game is a seed and a list of moves, which are played again when it's opened. If the dealer
-or a level changes, moves that are no longer legal are left out, and the stars stay.
+A saved game is a seed, a list of moves and a list of sketches, which are made again when it's
+opened. If the dealer or a level changes, those that are no longer legal are left out, and the stars
+stay.
+
+Only a chain's length limits the sketches. With 160 of them a move takes about a fifth of a second,
+and with a fresh net sketched full, which is 1,456, it takes a few seconds.
 
 The page uses Stet's look, icons, dialog, tooltips, shortcuts, extra/zoomable and extra/gestures. It
 leaves out two parts that might seem to fit:

@@ -7,7 +7,7 @@ import ./gap { Gap, Verdict, is_place_of }
 import ./levels { Level }
 import ./net { is_open_after }
 import ./sketch {
-  Sketch, are_grounded, is_blank, are_survivors, is_overdrawn, chain_to, has_room, longest_chain,
+  Sketch, are_grounded, are_survivors, chain_to, has_room, is_blank, is_overdrawn, longest_chain,
   lowest_overdrawn, standing,
 }
 
@@ -163,8 +163,7 @@ pub fn Attempt.inflate(edit self) -> Inflation {
   claim (result is :overdrawn(_)) == any number: Int { is_overdrawn(plan, old @game.hand, number) }
   claim if result is :overdrawn(_) { self == old self }
 
-  // Otherwise the net gains the sketches before the first misfit, in their order, and the rest
-  // stay.
+  // Otherwise the sketches before the first misfit go into the net, in order, and the rest stay.
   spec fitted = plan.find_where(sketch => not is_right(sketch)) else plan.size
   claim if result is not :overdrawn(_) {
     @game.net.filled == old @game.net.filled + plan[..fitted].map(sketch => sketch.gap)

@@ -100,7 +100,7 @@ view GapButton(gap: Gap) {
   live name = if @is_sketch and @penciled is some(number) { "Sketch {number}" } else { "Gap" }
 
   // The dot keeps clear of a faint sketch's number.
-  live drop = if @penciled is none or @is_sketch { 0.0 } else { @room.radius * 0.65 }
+  live offset = if @penciled is none or @is_sketch { 0.0 } else { @room.radius * 0.65 }
   var has_focus = false
 
   fn choose_by_key(event: KeyEvent) {
@@ -118,7 +118,7 @@ view GapButton(gap: Gap) {
     class={if @is_sketch { "sketched" } else { "gap" }}
     class.hinted={play.hinted == gap}
     cx={@room.center.x}
-    cy={@room.center.y + @drop}
+    cy={@room.center.y + @offset}
     r={if @is_sketch { @room.radius } else { min(@room.radius * 0.3, 8.0) }}
     role="button"
     tabindex="0"

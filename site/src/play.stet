@@ -31,8 +31,7 @@ pub var aimed: Gap? = none
 // The gap that was last chosen or tried, which may have been filled since.
 pub var studied: Gap? = none
 
-// The gap that was chosen since the pencil last did anything. Writing over a sketch doesn't choose
-// it.
+// The gap that was chosen since the pencil was last used. Writing over a sketch doesn't choose it.
 var chosen: Gap? = none
 
 pub live game = @attempt.game

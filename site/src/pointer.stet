@@ -35,8 +35,7 @@ fn is_over(selector: Str, position: Point) -> Bool {
   box.x <= position.x < box.x + box.width and box.y <= position.y < box.y + box.height
 }
 
-// A zoomed net reaches behind the panels and the buttons, but only what shows can be pointed
-// at.
+// A zoomed net reaches behind the panels and the buttons, but only what shows can be pointed at.
 fn in_net(position: Point) -> Point? {
   if not is_over(".zoomable-frame", position) { return none }
   if is_over(".zoomable-buttons", position) or is_over("#pencil-case", position) { return none }
