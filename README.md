@@ -11,14 +11,6 @@ only been tried in Chromium.
     stet prove --thorough             # proves the claims
     stet test --thorough --scripts    # runs the tests, which need Node 22.15 and Chromium
 
-## Open questions
-
-- With the pencil off, play is as it was, so the held balloon has its true size and can be held up
-  to a faint sketch's outline. The page says nothing, but a keen eye can compare the two. Should the
-  outlines be hidden while a balloon is held?
-- A net that has flown before has the pencil again once it's reopened or dealt a new hand. Is that
-  what "any unflown net" means?
-
 ## How to play
 
 - Drag a balloon into a gap, or choose the balloon and then the gap. Scroll or pinch to zoom.
@@ -46,9 +38,9 @@ only been tried in Chromium.
 
 ## Planning in pencil
 
-- **Pencil** (P) turns the pencil on and off, in any net but First Light, until it flies. A hint, a
-  reload, Start over, New hand and opening a net turn it off. A move in another tab doesn't, unless
-  it flies the net.
+- **Pencil** (P) turns the pencil on and off, in any net but First Light, until it flies. A net
+  that's replayed has it again. A hint, a reload, Start over, New hand and opening a net turn it off.
+  A move in another tab doesn't, unless it flies the net.
 - With the pencil on, a drop sketches the balloon's number into the gap, and the balloon stays in
   the hand, which shows how often it's sketched. Right or wrong, a sketch is an outline that touches
   the gap's three sides, and its sum ends in "?". Sketching onto it changes only its number.
@@ -67,7 +59,23 @@ only been tried in Chromium.
 - With the pencil off, sketches show faintly, and only real gaps take drops. A fit replaces the sketch
   in its gap, and those that relied on it stay. A take-back rubs out those that relied on a balloon
   that it returns. Misfits, hints and dead ends ignore sketches.
+- While a balloon is held with the pencil off, sketches show only their numbers. That includes a
+  balloon that a hint has picked.
 - Sketches are saved with their game. Flying, Start over and New hand clear them.
+
+## Gaps that are too small
+
+- An empty gap is crossed out when its sum comes to more than the highest number left in the hand.
+  An equal one isn't, and First Light has no crosses.
+- A small, quiet × takes the place of its dot, and doesn't brighten when a balloon is picked. Its
+  name ends ", too small for your hand", and the note under its sum says so too. It can be pointed
+  at, reached by Tab and dropped in like any other gap.
+- The sum is the one that the page shows. Beside a sketch it uses your number, right or wrong, so a
+  cross never tells which. A balloon that's only sketched is still in the hand.
+- With the pencil on, a gap that holds a sketch isn't empty, and has no cross. With the pencil off it
+  takes drops again, so it has a dot or a cross below the sketch's number.
+- A balloon that's really dropped into a crossed-out gap never fits. The crosses change no verdict,
+  hint, dead end or star, and nothing about them is saved.
 
 ## The rules that it keeps
 
