@@ -29,6 +29,9 @@ pub view GraphPaper() {
 }
 
 pub view Sketches() {
+  // With the pencil off, a held balloon has its true size, and an outline would be its measure.
+  live has_outlines = play.is_penciling or play.held is none
+
   <g id="sketches" class.faint={not play.is_penciling}>
     <pattern
       id="hatching"
@@ -41,25 +44,31 @@ pub view Sketches() {
     </pattern>
     for sketch in play.sketches key sketch.gap.balloon().place() {
       <g class="sketch" class.shown={play.is_penciling and play.shown == sketch.gap}>
-        <Outline number={sketch.number} disc={disc_of(play.rim, sketch.gap.balloon())}/>
+        <SketchedBalloon
+          number={sketch.number}
+          disc={disc_of(play.rim, sketch.gap.balloon())}
+          has_outline={@has_outlines}
+        />
       </g>
     }
   </g>
 }
 
 // The hatching tells it from a ring, and from a balloon.
-view Outline(number: Int, disc: Disc) {
+view SketchedBalloon(number: Int, disc: Disc, has_outline: Bool) {
   scale = disc.radius / drawn_radius
   font = min(16.0 + 32.0 / scale, if number < 100 { 54.0 } else { 42.0 })
 
   <g transform="translate({disc.center.x} {disc.center.y}) scale({scale})">
-    <circle class="shade" r={drawn_radius}/>
-    <circle
-      class="outline"
-      r={drawn_radius}
-      fill="url(#hatching)"
-      stroke-width={min(4.0 / scale, 6.0)}
-    />
+    if has_outline {
+      <circle class="shade" r={drawn_radius}/>
+      <circle
+        class="outline"
+        r={drawn_radius}
+        fill="url(#hatching)"
+        stroke-width={min(4.0 / scale, 6.0)}
+      />
+    }
     <text dy="0.35em" font-size={font}>{number}</text>
   </g>
 }

@@ -37,6 +37,15 @@ test "First Light and a flown net have no pencil, and P does nothing there" {
   expect not is_pencil_on(tab)
 }
 
+test "a net that's replayed has the pencil" {
+  set_time_limit(120s)
+  tab = open_muted(:dewfall)
+  play_solution(tab, :dewfall)
+  if each(true, false) { tab.click("New hand") } else { choose_level(tab, :dewfall) }
+  tab.click("Pencil")
+  expect is_pencil_on(tab)
+}
+
 test "a hint, a reload, Start over and opening a net turn the pencil off" {
   set_time_limit(120s)
   (way, left) = each(("hint", "53"), ("reload", "53"), ("open", "53"), ("start over", ""))
@@ -280,6 +289,22 @@ test "the pencil doesn't hold a balloon up to an outline at its true size" {
   expect text_of(tab, "#nib") == "44" and tab.count(css("#carried, .offered")) == 0
   tab.press("p")
   expect tab.count(css("#nib")) == 0 and tab.count(css("#carried, .offered")) == 2
+}
+
+test "with the pencil off, a sketch shows only its number while a balloon is held" {
+  tab = open_pencil(:crossroads)
+  place_between(tab, 44, "the net, 21 and 29")
+  tab.click("Pencil")
+  for is_hint in [false, true] {
+    tab.click(if is_hint { "Hint" } else { slot(53) })
+    expect sketched(tab) == "44" and tab.count(css(".sketch circle")) == 0
+    tab.press("escape")
+    expect sketched(tab) == "44" and tab.count(css(".faint .outline")) == 1
+  }
+
+  tab.click(slot(53))
+  tab.press("p")
+  expect tab.count(css("#hand [aria-pressed='true']")) == 1 and tab.count(css(".outline")) == 1
 }
 
 test "the keyboard goes to a hinted gap that has a sketch, and keeps its place as the pencil goes" {
