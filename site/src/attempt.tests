@@ -1,3 +1,5 @@
+import ./crosses { is_too_small }
+
 // The model of a gap shares no code with Gap. It lists the balloons that it relies on, where
 // Game.take_back finds them by playing the moves again.
 data ModelGap { sides: List<Place>, far: Place, relies_on: List<Place> }
@@ -42,6 +44,20 @@ fn Model.pencil_gaps(self) -> List<ModelGap> {
   (@open_gaps() + @sketches.flat_map(sketch => sketch.gap.openings())).reversed()
 }
 
+// The gap's sum, with the player's number for any circle that's a sketch.
+fn Model.sum_of(self, gap: ModelGap) -> Int {
+  numbers = (gap.sides + [gap.far]).map(circle => {
+    @sketches.first_where(sketch => sketch.gap.balloon() == circle)?.number else circle.0
+  })
+
+  2 * (numbers[0] + numbers[1] + numbers[2]) - numbers[3]
+}
+
+fn Model.is_too_small(self, gap: ModelGap) -> Bool {
+  is_first_light = @first_circles.map(circle => circle.0) == [-1, 2, 2, 3]
+  not is_first_light and not @hand.is_empty() and @hand.all(number => number < @sum_of(gap))
+}
+
 fn Model.rub_out_after(edit self, gap: ModelGap) {
   @sketches.retain(sketch => sketch.gap != gap and not sketch.gap.relies_on.has(gap.balloon()))
 }
@@ -58,10 +74,12 @@ fn real_gap(gaps: [Gap], gap: ModelGap) -> Gap {
 }
 
 fn drop_in_both(edit attempt: Attempt, edit model: Model, number: Int, gap: ModelGap) {
-  verdict = attempt.drop(number, real_gap(attempt.game.net.open_gaps(), gap))
+  real = real_gap(attempt.game.net.open_gaps(), gap)
+  was_crossed_out = is_too_small(attempt, real)
+  verdict = attempt.drop(number, real)
   fitting = gap.balloon().0
   if number == fitting {
-    expect verdict == :fits
+    expect verdict == :fits and not was_crossed_out
     _ = model.hand.remove(model.hand.find(number) else panic("not in the hand"))
     model.filled.push(gap)
     model.sketches.retain(sketch => sketch.gap != gap and not model.hand.is_empty())
@@ -121,6 +139,10 @@ fn expect_agreement(attempt: Attempt, model: Model) {
   expect (attempt.has_missed, attempt.has_had_help) == (model.has_missed, model.has_had_help)
   expect attempt.sketches.map(sketch => (sketch.gap.balloon().place(), sketch.number))
     == model.sketches.map(sketch => (sketch.gap.balloon(), sketch.number))
+
+  gaps = net.open_gaps() + attempt.sketches.flat_map(sketch => sketch.gap.openings())
+  expect gaps.filter(gap => is_too_small(attempt, gap)).map(gap => gap.balloon().place()).sorted()
+    == model.pencil_gaps().filter(gap => model.is_too_small(gap)).map(gap => gap.balloon()).sorted()
 }
 
 test "an attempt agrees with a plain model" (seed: u16, turns: [(u8, Step); 30]) {
