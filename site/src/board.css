@@ -15,13 +15,15 @@
 .gap { fill: var(--cream); opacity: 0.45; outline: none; transition: opacity 0.2s; }
 .choosing .gap { opacity: 1; }
 .gap:focus-visible { opacity: 1; stroke: #fff; stroke-width: 22; stroke-opacity: 0.5; }
+.gap.crossed { fill: transparent; }
+.cross { fill: none; stroke: var(--cream); stroke-width: 0.28; stroke-linecap: round; opacity: 0.4; pointer-events: none; }
 
 .filled, .sketched { fill: none; outline: none; pointer-events: none; }
 .filled:focus-visible, .sketched:focus-visible { stroke: #fff; stroke-width: 16; stroke-opacity: 0.6; filter: drop-shadow(0 0 3px #000); }
 
 .offered { opacity: 0.6; pointer-events: none; }
 .offered :global(.rubber) { stroke: #fff; stroke-width: 3; }
-.offered + .gap { opacity: 0; }
+.offered + .gap, .offered + .gap + .cross { opacity: 0; }
 
 .placed :global(.skin) { animation: inflate 0.55s cubic-bezier(0.3, 1.5, 0.5, 1); }
 

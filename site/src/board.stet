@@ -4,7 +4,7 @@ import ./balloon { Balloon }
 import ./circle { Circle }
 import ./flight { Lace }
 import ./gap { Gap }
-import ./layout { Disc, disc_of, outline_of, radius_of }
+import ./layout { Disc, Point, disc_of, outline_of, radius_of }
 import ./pencil { GraphPaper, Sketches }
 import ./play
 import ./pointer
@@ -92,15 +92,23 @@ view Ring(circle: Circle, is_far: Bool = false) {
 }
 
 // A pointer can click anywhere in a gap. This dot marks it, and is its button for the keyboard.
-// With the pencil on, a sketch is the button for its gap.
+// It's still there, unpainted, under a cross. With the pencil on, a sketch is the button for its
+// gap.
 view GapButton(gap: Gap) {
   live room = disc_of(play.rim, gap.balloon())
   live penciled = penciled_on(play.sketches, gap.balloon())
   live is_sketch = play.is_penciling and @penciled is not none
   live name = if @is_sketch and @penciled is some(number) { "Sketch {number}" } else { "Gap" }
+  live is_crossed_out = play.is_crossed_out(gap)
+  live ending = if @is_crossed_out { ", too small for your hand" } else { "" }
 
   // The dot keeps clear of a faint sketch's number.
   live offset = if @penciled is none or @is_sketch { 0.0 } else { @room.radius * 0.65 }
+  live dot = Disc {
+    center: Point { x: @room.center.x, y: @room.center.y + @offset },
+    radius: min(@room.radius * 0.3, 8.0),
+  }
+
   var has_focus = false
 
   fn choose_by_key(event: KeyEvent) {
@@ -117,12 +125,13 @@ view GapButton(gap: Gap) {
   <circle
     class={if @is_sketch { "sketched" } else { "gap" }}
     class.hinted={play.hinted == gap}
-    cx={@room.center.x}
-    cy={@room.center.y + @offset}
-    r={if @is_sketch { @room.radius } else { min(@room.radius * 0.3, 8.0) }}
+    class.crossed={@is_crossed_out}
+    cx={@dot.center.x}
+    cy={@dot.center.y}
+    r={if @is_sketch { @room.radius } else { @dot.radius }}
     role="button"
     tabindex="0"
-    aria-label="{@name} {whereabouts(play.rim, gap, sketches: play.sketches)}"
+    aria-label="{@name} {whereabouts(play.rim, gap, sketches: play.sketches)}{@ending}"
     on.focus={
       @has_focus = true
       play.aim(gap)
@@ -137,6 +146,16 @@ view GapButton(gap: Gap) {
     }
     on.keydown.enter.prevent={choose_by_key(event)}
     on.keydown.space.prevent={choose_by_key(event)}
+  />
+  if @is_crossed_out { <Cross dot={@dot}/> }
+}
+
+// It fits within the dot that it replaces, and so stays inside its gap.
+view Cross(dot: Disc) {
+  <path
+    class="cross"
+    d="M-0.6 -0.6 L0.6 0.6 M-0.6 0.6 L0.6 -0.6"
+    transform="translate({dot.center.x} {dot.center.y}) scale({dot.radius})"
   />
 }
 

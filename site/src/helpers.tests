@@ -76,7 +76,7 @@ pub fn fill_first_net(tab: BrowserTab) {
 // Uses the keyboard, which needs no layout. `sides` is as in "the net, 21 and 29".
 pub fn place_between(tab: BrowserTab, number: Int, sides: Str) {
   tab.press_in(slot(number), "enter")
-  tab.press_in(css("[aria-label^='Gap between {sides},']"), "enter")
+  tab.press_in(gap_between(sides), "enter")
 }
 
 pub fn open_pencil(level: Level) -> BrowserTab {
@@ -89,6 +89,8 @@ pub fn open_pencil(level: Level) -> BrowserTab {
 pub fn place_each(tab: BrowserTab, moves: [(Int, Str)]) {
   for (number, sides) in moves { place_between(tab, number, sides) }
 }
+
+pub fn gap_between(sides: Str) -> Text { css("[aria-label^='Gap between {sides},']") }
 
 pub fn sketch_between(sides: Str) -> Text {
   css("[aria-label^='Sketch '][aria-label*=' between {sides},']")
@@ -105,7 +107,7 @@ pub fn center_of(level: Level, gap: Gap) -> (F64, F64) {
 
 pub fn try_in(tab: BrowserTab, number: Int, rim: Circle, gap: Gap) {
   tab.press_in(slot(number), "enter")
-  tab.press_in("Gap {whereabouts(rim, gap)}", "enter")
+  tab.press_in(css("[aria-label^='Gap {whereabouts(rim, gap)}']"), "enter")
 }
 
 pub fn play_solution(tab: BrowserTab, level: Level) {

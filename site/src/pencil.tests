@@ -1,7 +1,7 @@
 import test_tabs { BrowserTab, css, open_tab }
 import ./helpers {
-  center_of, choose_level, click_at, place, is_pencil_on, open_muted, open_pencil, place_between,
-  place_each, placed, play_solution, sketch_between, sketched, slot, text_of, try_in,
+  center_of, choose_level, click_at, gap_between, place, is_pencil_on, open_muted, open_pencil,
+  place_between, place_each, placed, play_solution, sketch_between, sketched, slot, text_of, try_in,
 }
 import ./levels { Level }
 
@@ -11,8 +11,6 @@ fn sum_of(tab: BrowserTab, target: Str) -> Text {
   tab.focus(target)
   tab.texts(css(".working p")).join(" ")
 }
-
-fn gap_between(sides: Str) -> Text { css("[aria-label^='Gap between {sides},']") }
 
 test "the pencil goes on and off by its button or its key, and the net shows which" {
   tab = open_muted(:crossroads)
@@ -245,6 +243,21 @@ fn without_numbers(text: Str) -> Text {
   rest
 }
 
+// A cross follows from the player's numbers, so this checks it against the stop's own sum, and then
+// leaves it out. The highest number in the hand is 128.
+fn without_cross(stop: Str) -> Text {
+  working = stop.cut_text(" = ?").0
+  words = working[working.find_last('=') else panic("a stop has a sum")..].words().list()
+  [_, doubled, sign, far] = words else panic("a sum has two terms")
+  sum = number_in(doubled) + if sign == "+" { number_in(far) } else { -number_in(far) }
+  is_crossed_out = stop.starts_with("Gap") and sum > 128
+  ending = ", too small for your hand"
+  expect stop.cut_text(" | ").0.ends_with(ending) == is_crossed_out
+  stop.replace(ending, "")
+}
+
+fn number_in(word: Str) -> Int { word.to_int() else panic("not a number") }
+
 test "right sketches and wrong ones look and read the same, apart from the player's numbers" {
   set_time_limit(120s)
   seen = [(44, 77), (77, 44)].map(((first, second)) => {
@@ -253,7 +266,7 @@ test "right sketches and wrong ones look and read the same, apart from the playe
     tab.press("p")
     place_each(tab, [(first, "the net, 21 and 29"), (second, "the net, 21 and {first}")])
     news = without_numbers(text_of(tab, "#news"))
-    stops = tour(tab, 44).map(stop => without_numbers(stop))
+    stops = tour(tab, 44).map(stop => without_numbers(without_cross(stop)))
     (news, stops, tab.bounding_boxes(css("#net circle, #net .lit")))
   })
 

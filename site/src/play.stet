@@ -2,6 +2,7 @@
 import storage
 import tab
 import ./attempt { Attempt }
+import ./crosses { is_too_small }
 import ./gap { Gap, Verdict }
 import ./levels { Level }
 import ./logbook { Logbook, read_logbook }
@@ -40,6 +41,9 @@ pub live sketches = @attempt.sketches
 
 // The net whose open gaps take drops.
 pub live board = if @is_penciling { outlined(@game.net, @sketches) } else { @game.net }
+
+// Only an empty gap has a cross. With the pencil off, a sketch leaves its gap empty.
+pub fn is_crossed_out(gap: Gap) -> Bool { @board.is_open(gap) and is_too_small(@attempt, gap) }
 
 // A gap that a sketch opened goes away with that sketch, or with the pencil.
 pub live shown: Gap? = [@aimed, @studied]

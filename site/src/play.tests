@@ -11,8 +11,13 @@ with test_tabs
 fn expect_shown(tab: BrowserTab, expected: Game) {
   expect placed(tab) == expected.net.balloons().map(balloon => "{balloon.number}").join(" ")
   expect tab.count(css(".gap")) == 4 + 2 * expected.net.filled.size
+  is_first_light = expected.net.rim.number == -1
   for gap in expected.net.open_gaps() {
-    expect tab.count(css("[aria-label='Gap {whereabouts(expected.net.rim, gap)}']")) == 1
+    is_crossed_out = not is_first_light and expected.hand.all(number => number < gap.number())
+    ending = if is_crossed_out { ", too small for your hand" } else { "" }
+    button = "[aria-label='Gap {whereabouts(expected.net.rim, gap)}{ending}']"
+    expect tab.count(css(button)) == 1
+    expect (tab.count(css("{button}.crossed + .cross")) == 1) == is_crossed_out
   }
 
   expect text_of(tab, "#remaining") == "{expected.hand.size} to place"

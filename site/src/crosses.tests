@@ -1,0 +1,144 @@
+import test_tabs { BrowserTab, css, open_tab }
+import ./helpers {
+  center_of, choose_level, gap_between, open_muted, open_pencil, place, place_between, place_each,
+  placed, play_solution, sketch_between, slot, text_of,
+}
+import ./levels { Level }
+
+with test_tabs
+
+// Every gap's mark and name. A gap is given by its sides, as in "net/21/29".
+fn expect_marks(tab: BrowserTab, dots: [Str], crosses: [Str]) {
+  expect tab.count(css(".gap")) == dots.size + crosses.size
+  expect tab.count(css(".cross")) == crosses.size
+  for sides in dots {
+    expect tab.count(css("{named(sides)}[aria-label$=' from the top']:not(.crossed)")) == 1
+  }
+
+  for sides in crosses {
+    ending = " from the top, too small for your hand"
+    expect tab.count(css("{named(sides)}[aria-label$='{ending}'].crossed + .cross")) == 1
+  }
+}
+
+fn named(sides: Str) -> Text {
+  parts = sides.replace("net", "the net").split('/').list().map(part => "{part}")
+  ".gap[aria-label^='Gap between {parts[0]}, {parts[1]} and {parts[2]},']"
+}
+
+fn expect_fresh_crossroads(tab: BrowserTab) {
+  expect_marks(tab, ["net/21/29", "net/21/32", "net/29/32"], ["21/29/32"])
+}
+
+fn place_three(tab: BrowserTab) {
+  place_each(tab, [
+    (44, "the net, 21 and 29"), (77, "the net, 21 and 44"), (53, "the net, 21 and 32"),
+  ])
+}
+
+// The sum of net/21/77 is just 128, and that of net/32/53 is 125.
+fn expect_three_placed(tab: BrowserTab) {
+  expect_marks(
+    tab,
+    ["net/29/32", "net/29/44", "net/21/53", "net/21/77", "net/32/53"],
+    ["21/29/32", "21/29/44", "21/44/77", "net/44/77", "21/32/53"],
+  )
+}
+
+fn expect_four_placed(tab: BrowserTab) {
+  expect_marks(
+    tab,
+    ["net/29/32", "net/29/44", "net/21/53"],
+    [
+      "21/29/32", "21/29/44", "21/44/77", "net/44/77", "21/32/53", "net/32/53", "net/21/128",
+      "net/77/128", "21/77/128",
+    ],
+  )
+}
+
+test "the crosses follow the highest number left, through drops, a reload and a take-back" {
+  tab = open_muted(:crossroads)
+  expect_fresh_crossroads(tab)
+  place_three(tab)
+  expect_three_placed(tab)
+  place_between(tab, 128, "the net, 21 and 77")
+  expect_four_placed(tab)
+  tab.reload()
+  expect_four_placed(tab)
+  tab.click("Take back 128")
+  expect_three_placed(tab)
+}
+
+test "the crosses follow a move in another tab" {
+  tab = open_muted(:crossroads)
+  place_three(open_tab("/"))
+  expect_three_placed(tab)
+}
+
+test "a crossed-out gap takes a drop, by Tab or by pointer, and it's a misfit like any other" {
+  set_time_limit(120s)
+  tab = open_muted(:crossroads)
+  if each(true, false) {
+    tab.press_in(slot(128), "enter")
+    for _ in 0..3 { tab.press("tab") }
+    expect tab.is_focused(gap_between("21, 29 and 32"))
+    tab.press("enter")
+  } else {
+    place(tab, 128, center_of(:crossroads, Level.crossroads.net().first_gaps[3]))
+  }
+
+  expect text_of(tab, "#news")
+    == "128 is too big for the gap between 21, 29 and 32. It needs a higher number."
+  play_solution(tab, :crossroads)
+  expect text_of(tab, "#stars .earned") == "Every balloon placed | No hints or take-backs"
+  expect tab.count(css(".cross")) == 0
+}
+
+test "a sketch's gaps are crossed out too, at no cost" {
+  tab = open_pencil(:crossroads)
+  place_between(tab, 44, "the net, 21 and 29")
+  expect_marks(tab, ["net/21/32", "net/29/32", "net/21/44", "net/29/44"], ["21/29/32", "21/29/44"])
+  tab.click("Rub out 44")
+  expect_fresh_crossroads(tab)
+  tab.click("Pencil")
+  play_solution(tab, :crossroads)
+  expect tab.count(css("#stars .earned")) == 3
+}
+
+test "beside a wrong sketch, the crosses go by the player's number" {
+  tab = open_pencil(:crossroads)
+
+  // The 77 and the 101 would really fit two of these gaps, and the 128 is still in the hand.
+  place_each(tab, [(128, "the net, 21 and 29"), (53, "the net, 21 and 32")])
+  dots = ["net/29/32", "net/21/53", "net/32/53"].list()
+  crosses = ["21/29/32", "21/32/53"].list()
+  expect_marks(tab, dots, crosses + ["net/21/128", "net/29/128", "21/29/128"])
+  tab.press_in(slot(44), "enter")
+  tab.press_in(sketch_between("the net, 21 and 29"), "enter")
+  expect_marks(tab, dots + ["net/21/44", "net/29/44"], crosses + ["21/29/44"])
+}
+
+test "a real fit puts right the crosses that a wrong sketch made" {
+  tab = open_pencil(:crossroads)
+  place_between(tab, 128, "the net, 21 and 29")
+  tab.press("p")
+  expect_fresh_crossroads(tab)
+  place_between(tab, 44, "the net, 21 and 29")
+  expect_marks(tab, ["net/21/32", "net/29/32", "net/21/44", "net/29/44"], ["21/29/32", "21/29/44"])
+}
+
+test "a gap that holds a sketch is only crossed out with the pencil off" {
+  tab = open_pencil(:crossroads)
+
+  place_between(tab, 44, "21, 29 and 32")
+  expect tab.name_of(sketch_between("21, 29 and 32")).ends_with(" from the top")
+  expect_marks(tab, ["net/21/29", "net/21/32", "net/29/32"], ["21/29/44", "21/32/44", "29/32/44"])
+  tab.press("p")
+  expect_fresh_crossroads(tab)
+}
+
+test "First Light has no crosses, and nor has a fresh High Noon" {
+  tab = open_muted(each(Level.first_light, Level.high_noon))
+  expect tab.count(css(".gap[aria-label$=' from the top']")) == 4
+  expect tab.count(css(".cross, .crossed")) == 0
+}
