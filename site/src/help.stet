@@ -35,7 +35,9 @@ pub view Help(on.close) {
       <p>
         <strong>"Place your whole hand. "</strong>
         "Drag a balloon into a gap, or choose the balloon and then the gap. It stays only if it "
-        "touches all three sides. Scroll or pinch to see the small gaps."
+        "touches all three sides. Scroll or pinch to see the small gaps. From the second net on, a "
+        "× marks a gap whose sum is more than the highest number in your hand, so it's too small "
+        "for anything you hold."
       </p>
       <p>
         <strong>"Think ahead. "</strong>

@@ -75,3 +75,9 @@ test "the instructions explain the pencil, and list its key" {
   expect tab.is_visible("Turn the pencil on or off")
   for word in ["Plan in pencil.", "Rub out", "Inflate"] { expect tab.has_text(css("dialog"), word) }
 }
+
+test "the instructions explain the crosses" {
+  tab = open_tab("/")
+  tab.click("How to play")
+  expect tab.has_text(css("dialog"), "a × marks a gap whose sum is more than the highest number")
+}

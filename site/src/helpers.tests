@@ -17,6 +17,10 @@ pub const middle = (0.0, -133.0)
 // This is outside every net.
 pub const sky = (480.0, -480.0)
 
+// This is under the sum of a gap that isn't crossed out.
+pub const usual_note =
+  "Solid rings mark the gap's three sides. The dashed ring is the other circle that they all touch."
+
 pub fn choose_level(tab: BrowserTab, level: Level) {
   tab.click("Your sky")
   tab.click(css("dialog [aria-label^='{level.title},']"))

@@ -55,6 +55,8 @@ view Working(gap: Gap, is_filled: Bool) {
   </div>
   if is_filled {
     <Relation numbers={[gap.a.number, gap.b.number, gap.c.number, gap.number()]}/>
+  } else if play.is_crossed_out(gap) {
+    <p class="detail">"This gap is too small for anything in your hand."</p>
   } else {
     <p class="detail">
       "Solid rings mark the gap's three sides. The dashed ring is the other circle that they all touch."

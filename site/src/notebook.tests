@@ -1,5 +1,8 @@
 import test_tabs { css, open_tab }
-import ./helpers { click_at, fill_first_net, middle, open_muted, place_between, text_of }
+import ./helpers {
+  click_at, fill_first_net, gap_between, middle, open_muted, open_pencil, place_between,
+  sketch_between, text_of, usual_note,
+}
 
 with test_tabs
 
@@ -28,4 +31,24 @@ test "the sums are right in a late net, where the numbers are large" {
   place_between(tab, 315, "38, 47 and 62")
   expect text_of(tab, ".working p") == "2 × (38 + 47 + 62) − −21 | = 294 + 21 = 315"
   expect text_of(tab, "#relation") == "462² = 2 × 106,722"
+}
+
+test "a crossed-out gap's note says that it's too small, and its sum still has no answer" {
+  tab = open_muted(:crossroads)
+  tab.resize(1366, 768)
+  tab.hover(gap_between("21, 29 and 32"))
+  expect text_of(tab, ".working p") == "2 × (21 + 29 + 32) − −12 | = 164 + 12 = ?"
+  expect text_of(tab, ".detail") == "This gap is too small for anything in your hand."
+  tab.hover(gap_between("the net, 21 and 29"))
+  expect text_of(tab, ".working p") == "2 × (−12 + 21 + 29) − 32 | = 76 − 32 = ?"
+  expect text_of(tab, ".detail") == usual_note
+}
+
+test "a sketch in a gap that's too small has the usual note, until the pencil is off" {
+  tab = open_pencil(:crossroads)
+  place_between(tab, 44, "21, 29 and 32")
+  tab.focus(sketch_between("21, 29 and 32"))
+  expect text_of(tab, ".detail") == usual_note
+  tab.press("p")
+  expect text_of(tab, ".detail") == "This gap is too small for anything in your hand."
 }

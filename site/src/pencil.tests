@@ -2,6 +2,7 @@ import test_tabs { BrowserTab, css, open_tab }
 import ./helpers {
   center_of, choose_level, click_at, gap_between, place, is_pencil_on, open_muted, open_pencil,
   place_between, place_each, placed, play_solution, sketch_between, sketched, slot, text_of, try_in,
+  usual_note,
 }
 import ./levels { Level }
 
@@ -253,7 +254,9 @@ fn without_cross(stop: Str) -> Text {
   is_crossed_out = stop.starts_with("Gap") and sum > 128
   ending = ", too small for your hand"
   expect stop.cut_text(" | ").0.ends_with(ending) == is_crossed_out
-  stop.replace(ending, "")
+  note = "This gap is too small for anything in your hand."
+  expect stop.contains(note) == is_crossed_out
+  stop.replace(ending, "").replace(note, usual_note)
 }
 
 fn number_in(word: Str) -> Int { word.to_int() else panic("not a number") }
