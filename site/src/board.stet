@@ -4,7 +4,7 @@ import ./balloon { Balloon }
 import ./circle { Circle }
 import ./flight { Lace }
 import ./gap { Gap }
-import ./layout { Disc, Point, disc_of, outline_of, radius_of }
+import ./layout { Disc, disc_of, dot_in, outline_of, radius_of }
 import ./pencil { GraphPaper, Sketches }
 import ./play
 import ./pointer
@@ -101,14 +101,7 @@ view GapButton(gap: Gap) {
   live name = if @is_sketch and @penciled is some(number) { "Sketch {number}" } else { "Gap" }
   live is_crossed_out = play.is_crossed_out(gap)
   live ending = if @is_crossed_out { ", too small for your hand" } else { "" }
-
-  // The dot keeps clear of a faint sketch's number.
-  live offset = if @penciled is none or @is_sketch { 0.0 } else { @room.radius * 0.65 }
-  live dot = Disc {
-    center: Point { x: @room.center.x, y: @room.center.y + @offset },
-    radius: min(@room.radius * 0.3, 8.0),
-  }
-
+  live dot = dot_in(@room, has_number: @penciled is not none and not @is_sketch)
   var has_focus = false
 
   fn choose_by_key(event: KeyEvent) {

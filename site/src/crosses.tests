@@ -1,8 +1,9 @@
 import test_tabs { BrowserTab, css, open_tab }
 import ./helpers {
   center_of, choose_level, gap_between, open_muted, open_pencil, place, place_between, place_each,
-  placed, play_solution, sketch_between, slot, text_of,
+  play_solution, sketch_between, slot, text_of, try_in,
 }
+import ./layout { disc_of }
 import ./levels { Level }
 
 with test_tabs
@@ -141,4 +142,30 @@ test "First Light has no crosses, and nor has a fresh High Noon" {
   tab = open_muted(each(Level.first_light, Level.high_noon))
   expect tab.count(css(".gap[aria-label$=' from the top']")) == 4
   expect tab.count(css(".cross, .crossed")) == 0
+}
+
+test "late in High Noon on a phone, every dot is easy to see, and every cross is inside its gap" {
+  set_time_limit(120s)
+  tab = open_muted(:high_noon)
+  tab.resize(360, 640)
+  var game = Level.high_noon.game(0)
+  for gap in game.solution.filled[..16].list() {
+    try_in(tab, gap.number(), game.net.rim, gap)
+    _ = game.drop(gap.number(), gap)
+  }
+
+  dots = tab.bounding_boxes(css(".gap:not(.crossed)"))
+  expect dots.size == 7 and dots.all(dot => dot.width >= 6.0)
+
+  // The highest number left is 180. The crosses are drawn in the order of their gaps' numbers.
+  gaps = game.net.open_gaps().filter(gap => gap.number() > 180).sorted_by(gap => gap.number())
+  (air, crosses) = (tab.bounding_box(css("#net .air")), tab.bounding_boxes(css(".cross")))
+  expect gaps.size == 29 and crosses.size == 29
+  scale = air.width / 1000.0
+  for i, cross in crosses {
+    room = disc_of(game.net.rim, gaps[i].balloon())
+    across = cross.x + cross.width / 2.0 - air.x - (500.0 + room.center.x) * scale
+    down = cross.y + cross.height / 2.0 - air.y - (500.0 + room.center.y) * scale
+    expect across.hypot(down) + cross.width.hypot(cross.height) / 2.0 < room.radius * scale
+  }
 }

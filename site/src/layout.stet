@@ -36,6 +36,16 @@ pub fn disc_of(rim: Circle, circle: Circle) -> Disc {
   Disc { center: Point { x, y }, radius: radius_of(rim, circle.number) }
 }
 
+// Where a gap's dot goes, within the `room` that its balloon would take. It's large enough to see
+// on a phone, but keeps clear of a faint sketch's number.
+pub fn dot_in(room: Disc, has_number: Bool) -> Disc {
+  (offset, share) = if has_number { (0.65, 0.3) } else { (0.0, 0.6) }
+  Disc {
+    center: Point { x: room.center.x, y: room.center.y + room.radius * offset },
+    radius: min(room.radius * share, 13.0),
+  }
+}
+
 // The open gap that the point is in, or else is just beside.
 pub fn gap_at(net: Net, point: Point) -> Gap? {
   if not point.is_over_net() { return none }

@@ -66,3 +66,13 @@ test "the inner half of any balloon is never a gap" (seed: u8) {
     }
   }
 }
+
+test "a dot is inside its gap, with a sketch's number or without" (level: Level, seed: u8) {
+  net = level.game(seed).solution
+  for room in net.open_gaps().map(gap => disc_of(net.rim, gap.balloon())) {
+    for has_number in [false, true] {
+      dot = dot_in(room, has_number)
+      expect dot.center.distance_to(room.center) + dot.radius < room.radius
+    }
+  }
+}
