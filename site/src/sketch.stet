@@ -77,7 +77,11 @@ pub fn outlined(net: Net, sketches: [Sketch]) -> Net {
 
 // The player's number, if the circle is a sketch's outline.
 pub fn penciled_on(sketches: [Sketch], circle: Circle) -> Int? {
-  sketches.first_where(sketch => sketch.gap.balloon() == circle)?.number
+  // The page asks this many times for each gap, and a number is much quicker to work out than a
+  // circle.
+  sketches.first_where(
+    sketch => sketch.gap.number() == circle.number and sketch.gap.balloon() == circle
+  )?.number
 }
 
 // An outline's own number is the answer to its gap, so the page only ever tells this one.
