@@ -8,6 +8,7 @@ import ./circle {
 }
 import ./gap { Gap, fills, is_opening, is_place_of }
 import ./net { Net, is_open_after }
+import ./sketch { Sketch, are_grounded }
 
 // Each balloon that the page draws is clear of all those before it, and is inside the rim.
 pub proof fn balloons_are_packed(net: Net, later: Int) {
@@ -65,6 +66,65 @@ pub proof fn place_tells_gap(net: Net, gap: Gap, balloon: Circle) {
   }
 }
 
+// None of the four circles in a real gap's sum is a sketch's outline, so that sum is the true one.
+pub proof fn real_gap_has_no_sketch_around(net: Net, sketches: [Sketch], gap: Gap) {
+  require are_grounded(net, sketches)
+  claim if is_open_after(net.first_gaps, net.filled, gap) {
+    every sketch in sketches {
+      not fills(gap.a, sketch.gap)
+        and not fills(gap.b, sketch.gap)
+        and not fills(gap.c, sketch.gap)
+        and not fills(gap.far, sketch.gap)
+    }
+  }
+
+  if not is_open_after(net.first_gaps, net.filled, gap) { return }
+  sides_were_drawn(net, net.filled.size, gap)
+  sketches_clear_circle(net, sketches, sketches.size, gap.a)
+  sketches_clear_circle(net, sketches, sketches.size, gap.b)
+  sketches_clear_circle(net, sketches, sketches.size, gap.c)
+  sketches_clear_circle(net, sketches, sketches.size, gap.far)
+}
+
+// The circle is outside the gap's fence, and overlaps none of its sides.
+spec fn is_clear_of(circle: Circle, gap: Gap) -> Bool {
+  outsideness(circle, gap) >= 0
+    and (circle == gap.a or separation(circle, gap.a) >= 2)
+    and (circle == gap.b or separation(circle, gap.b) >= 2)
+    and (circle == gap.c or separation(circle, gap.c) >= 2)
+}
+
+// A circle of the net is clear of the gaps of the first `count` sketches.
+proof fn sketches_clear_circle(net: Net, sketches: [Sketch], count: Int, circle: Circle) {
+  require are_grounded(net, sketches) and 0 <= count <= sketches.size
+  require was_drawn(net, net.filled.size, circle)
+  claim every sketch in sketches[..count] {
+    is_clear_of(circle, sketch.gap) and not fills(circle, sketch.gap)
+  }
+
+  decreases count
+
+  if count == 0 { return }
+  sketches_clear_circle(net, sketches, count - 1, circle)
+  (done, gap) = (net.filled.size, sketches[count - 1].gap)
+  if was_open(net, done, gap) {
+    sides_were_drawn(net, done, gap)
+    circles_are_apart(net, done, circle, gap.a)
+    circles_are_apart(net, done, circle, gap.b)
+    circles_are_apart(net, done, circle, gap.c)
+    gap_is_empty(net, done, circle, gap)
+  } else {
+    prove every parent in sketches[..count - 1] {
+      if is_opening(parent.gap, gap) { is_clear_of(circle, gap) }
+    } by {
+      if is_opening(parent.gap, gap) { opening_stays_clear(circle, parent.gap, gap) }
+    }
+  }
+
+  prove is_clear_of(circle, gap)
+  if fills(circle, gap) { circle_from_fit(circle, gap, circle) }
+}
+
 // This is negative if the circle is inside the gap's fence, and 0 for the gap's own sides.
 spec fn outsideness(circle: Circle, gap: Gap) -> Int {
   separation(circle, gap.a)
@@ -99,6 +159,7 @@ spec fn was_drawn(net: Net, done: Int, circle: Circle) -> Bool {
 proof fn sides_were_drawn(net: Net, done: Int, gap: Gap) {
   require 0 <= done <= net.filled.size and was_open(net, done, gap)
   claim was_drawn(net, done, gap.a) and was_drawn(net, done, gap.b) and was_drawn(net, done, gap.c)
+  claim was_drawn(net, done, gap.far)
   claim gap.c.number > -net.rim.number
   decreases done
 
@@ -230,6 +291,14 @@ proof fn circle_from_opening(circle: Circle, gap: Gap, opening: Gap) {
   claim outsideness(circle, opening)
     == outsideness(circle, gap)
       + 2 * (separation(circle, opening.a) + separation(circle, opening.b))
+}
+
+proof fn opening_stays_clear(circle: Circle, gap: Gap, opening: Gap) {
+  require is_clear_of(circle, gap) and is_opening(gap, opening)
+  claim is_clear_of(circle, opening)
+
+  circle_from_fit(circle, gap, opening.c)
+  circle_from_opening(circle, gap, opening)
 }
 
 proof fn gap_from_fit(other: Gap, gap: Gap, balloon: Circle) {
