@@ -13,7 +13,7 @@ pub fn is_too_small(attempt: Attempt, gap: Gap) -> Bool {
   claim result
     == (has_crosses and every number in hand { number < sum_shown(attempt.sketches, gap) })
 
-  // Whatever is sketched, a gap that takes real drops has a cross just when they'd all be too big.
+  // Whatever is sketched, a real gap has a cross just when every balloon is too big for it.
   spec is_real = is_open_after(attempt.game.net.first_gaps, attempt.game.net.filled, gap)
   claim if is_real {
     result == (has_crosses and every number in hand { number < gap.number() })

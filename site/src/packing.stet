@@ -1,4 +1,5 @@
-// The proof that no balloon overlaps another or leaves the net. Nothing here runs.
+// The proof that no balloon overlaps another or leaves the net, and that no sketch is in a
+// balloon's place. Nothing here runs.
 //
 // Each gap is fenced in by the circle through its three corners. At dawn, no circle of the net is
 // inside an open gap's fence, and no fence is inside another. Filling a gap keeps that true, since
@@ -80,6 +81,8 @@ pub proof fn real_gap_has_no_sketch_around(net: Net, sketches: [Sketch], gap: Ga
 
   if not is_open_after(net.first_gaps, net.filled, gap) { return }
   sides_were_drawn(net, net.filled.size, gap)
+
+  // All four are circles of the net, and the sketches keep clear of those.
   sketches_clear_circle(net, sketches, sketches.size, gap.a)
   sketches_clear_circle(net, sketches, sketches.size, gap.b)
   sketches_clear_circle(net, sketches, sketches.size, gap.c)
@@ -109,15 +112,16 @@ proof fn sketches_clear_circle(net: Net, sketches: [Sketch], count: Int, circle:
   (done, gap) = (net.filled.size, sketches[count - 1].gap)
   if was_open(net, done, gap) {
     sides_were_drawn(net, done, gap)
+
+    // The gap is a real one, and so are its three sides.
     circles_are_apart(net, done, circle, gap.a)
     circles_are_apart(net, done, circle, gap.b)
     circles_are_apart(net, done, circle, gap.c)
     gap_is_empty(net, done, circle, gap)
   } else {
+    // An earlier sketch opened the gap, which lies inside that sketch's own.
     prove every parent in sketches[..count - 1] {
       if is_opening(parent.gap, gap) { is_clear_of(circle, gap) }
-    } by {
-      if is_opening(parent.gap, gap) { opening_stays_clear(circle, parent.gap, gap) }
     }
   }
 
@@ -291,14 +295,6 @@ proof fn circle_from_opening(circle: Circle, gap: Gap, opening: Gap) {
   claim outsideness(circle, opening)
     == outsideness(circle, gap)
       + 2 * (separation(circle, opening.a) + separation(circle, opening.b))
-}
-
-proof fn opening_stays_clear(circle: Circle, gap: Gap, opening: Gap) {
-  require is_clear_of(circle, gap) and is_opening(gap, opening)
-  claim is_clear_of(circle, opening)
-
-  circle_from_fit(circle, gap, opening.c)
-  circle_from_opening(circle, gap, opening)
 }
 
 proof fn gap_from_fit(other: Gap, gap: Gap, balloon: Circle) {
