@@ -71,7 +71,8 @@ only been tried in Chromium.
   name ends ", too small for your hand", and the note under its sum says so too. It can be pointed
   at, reached by Tab and dropped in like any other gap.
 - The sum is the one that the page shows. Beside a sketch it uses your number, right or wrong, so a
-  cross never tells which. A balloon that's only sketched is still in the hand.
+  cross never tells which, and may go when that number is put right. A balloon that's only sketched
+  is still in the hand.
 - With the pencil on, a gap that holds a sketch isn't empty, and has no cross. With the pencil off it
   takes drops again, so it has a dot or a cross below the sketch's number.
 - A balloon that's really dropped into a crossed-out gap never fits. The crosses change no verdict,
@@ -95,13 +96,15 @@ numbers too, so rounding never decides a fit.
 | A saved game comes back | Saving an attempt and resuming it at the same level gives the same deal, with the same balloons in the same gaps and the same stars lost. Whatever was saved, the game that's resumed has no balloon that wasn't dealt, or that went into a gap that wasn't open (attempt.stet). | The page saves after every move, and opens the right entry. The trip through JSON and the browser's storage, with one tab or two. That sketches come back too. |
 | The pencil is free | Sketching and rubbing out never change the hand, the net or the stars. A sketch adds itself or changes one number, and each has an empty gap of its own, which the net or an earlier sketch opened. A fit removes only the sketch in its gap, unless the net flies, and a misfit or a hint removes none. Rubbing out and taking back remove only the chosen sketch and those that lose their gap (attempt.stet, sketch.stet). | The limit of six. Which sketch Rub out chooses, and that the page sketches or drops as the pencil says. The counts in the hand. |
 | Inflating is dropping | If a number is sketched more often than the hand holds it, nothing changes. Otherwise just the sketches before the first wrong one become balloons, in order, and the rest stay unless the net flies. It counts as a misfit just when one is wrong, and never as help (attempt.stet). | The sentences, and the number that they name. The result equals that of the same drops made one at a time. |
-| The pencil gives nothing away | The function that gives a circle's number gives the player's own for a sketch (sketch.stet). | The page uses that everywhere, and right and wrong sketches look and read alike. |
+| The pencil gives nothing away | The function that gives a circle's number gives the player's own for a sketch (sketch.stet). | The page uses that everywhere, and hides the outlines from a balloon at its true size. Right and wrong sketches look and read alike, apart from the crosses that follow from the player's numbers. |
+| A cross never hides a home | A gap counts as too small just when balloons are left, its sum by the player's numbers is more than each of them, and the net isn't First Light. For a gap that takes real drops, that sum is the true one whatever is sketched, so nothing in the hand fits one that counts as too small (crosses.stet, packing.stet). | The page crosses out just the empty gaps that count as too small, with their names and notes, and keeps them up to date. The notebook shows the same sum. A cross stays inside its gap, and a drop there is judged as any other. |
 
 The proofs stop at plain values. None covers a view, or the handlers in play.stet and pointer.stet
 that turn a click into a move, so the tests play all twelve nets on the page and read them back. The
 notebook's sums, the lace, dragging, double clicks, the notice of unreadable games and the layout are
-only tested. No test listens to the sound or reads pixels, so the look of the rope and of the
-sketches, and that no star shows through the net, were checked by eye. A sketch plays no sound.
+only tested. No test listens to the sound or reads pixels, so the look of the rope, the sketches,
+the dots and the crosses, and that no star shows through the net, were checked by eye. A sketch plays
+no sound.
 
 The proofs are about calls that return, so they don't rule out an overflow, which the levels' small
 numbers are far from. That a level's four circles can all touch is checked at run time, each time
@@ -114,8 +117,8 @@ It's all in site/src, with each file's tests and styles beside it.
 
 | Part | Files |
 |-|-|
-| The proved rules | circle, gap, net, game, sketch, attempt |
-| The proof that balloons don't overlap | packing |
+| The proved rules | circle, gap, net, game, sketch, attempt, crosses |
+| The proof that balloons don't overlap, and that no sketch is in a balloon's place | packing |
 | Plain functions, with some claims | dealer, levels, advice, logbook, words |
 | Plain functions for drawing | layout, lace |
 | State and input | play, pointer, echo, viewport, sound |
