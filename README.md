@@ -97,7 +97,7 @@ numbers too, so rounding never decides a fit.
 | The pencil is free | Sketching and rubbing out never change the hand, the net or the stars. A sketch adds itself or changes one number, and each has an empty gap of its own, which the net or an earlier sketch opened. A fit removes only the sketch in its gap, unless the net flies, and a misfit or a hint removes none. Rubbing out and taking back remove only the chosen sketch and those that lose their gap (attempt.stet, sketch.stet). | The limit of six. Which sketch Rub out chooses, and that the page sketches or drops as the pencil says. The counts in the hand. |
 | Inflating is dropping | If a number is sketched more often than the hand holds it, nothing changes. Otherwise just the sketches before the first wrong one become balloons, in order, and the rest stay unless the net flies. It counts as a misfit just when one is wrong, and never as help (attempt.stet). | The sentences, and the number that they name. The result equals that of the same drops made one at a time. |
 | The pencil gives nothing away | The function that gives a circle's number gives the player's own for a sketch (sketch.stet). | The page uses that everywhere, and hides the outlines from a balloon at its true size. Right and wrong sketches look and read alike, apart from the crosses that follow from the player's numbers. |
-| A cross never hides a home | A gap counts as too small just when balloons are left, its sum by the player's numbers is more than each of them, and the net isn't First Light. For a gap that takes real drops, that sum is the true one whatever is sketched, so nothing in the hand fits one that counts as too small (crosses.stet, packing.stet). | The page crosses out just the empty gaps that count as too small, with their names and notes, and keeps them up to date. The notebook shows the same sum. A cross stays inside its gap, and a drop there is judged as any other. |
+| No real drop fits a crossed-out gap | A gap counts as too small just when balloons are left, its sum by the player's numbers is more than each of them, and the net isn't First Light. For a gap that takes real drops, that sum is the true one whatever is sketched, so nothing in the hand fits one that counts as too small (crosses.stet, packing.stet). | The page crosses out just the empty gaps that count as too small, with their names and notes, and keeps them up to date. The notebook shows the same sum. A cross stays inside its gap, and a drop there is judged as any other. |
 
 The proofs stop at plain values. None covers a view, or the handlers in play.stet and pointer.stet
 that turn a click into a move, so the tests play all twelve nets on the page and read them back. The

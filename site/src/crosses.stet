@@ -19,7 +19,7 @@ pub fn is_too_small(attempt: Attempt, gap: Gap) -> Bool {
     result == (has_crosses and every number in hand { number < gap.number() })
   }
 
-  // A cross never hides a home.
+  // No real drop fits a crossed-out gap.
   claim if result and is_real {
     every number in hand { gap.judge(number) != :fits }
   }
