@@ -84,32 +84,35 @@ A balloon's number is 1 over its radius, and the net's is negative. Any four tou
 Descartes's relation, (a + b + c + d)² = 2(a² + b² + c² + d²). The rules keep positions as whole
 numbers too, so rounding never decides a fit.
 
-| Rule | Proved | Only tested |
+The proofs cover the rules, and not the page around them. For every rule below, it's only tested that
+a click, tap, drag or key makes the move that was meant, and that the page shows the result rightly:
+the balloons, gaps, sketches, crosses, sums, counts, sentences and stars. The tests play all twelve
+nets on the page and read them back.
+
+| Rule | Proved | Also only tested |
 |-|-|-|
-| Fits are exact | A number fits just when it's the larger solution of the relation for the gap's sides. That balloon touches all three sides exactly, is smaller than each, and opens three different gaps (gap.stet). | Turning whole numbers into pixels: a balloon is drawn at the right place and size, and the pointer finds the right gap. |
-| The gaps are real | A net starts with its level's numbers, and with the four gaps between its rim and its three balloons. The list of gaps that the page offers has every open gap and no other, and each lies between circles of the net (net.stet, levels.stet). No balloon overlaps another or leaves the net (packing.stet). | No gap is listed twice. The board draws every gap and balloon in those lists. |
-| A rejection is described correctly | The verdict is "too big" just when the number is below that of the balloon that fits, and "too small" just when it's above (gap.stet). The sentence for the drop begins by saying so (words.stet). A rejection changes neither the hand nor the net (attempt.stet). | The rest of that sentence, which names the sides and says to go higher or lower. The page shows the sentence for the drop that was made. |
-| Every hand can be placed | For any level and seed, dropping the balloons in the dealer's order empties the hand. That uses the page's own move, and only the slots and gaps in the lists that it offers (`flown` in attempt.stet). | Each level does deal a hand, of its stated size, with a choice that matters from the fourth on. |
-| No balloon is lost or made up | No move changes the deal. After any drops and take-backs, the hand and the net hold just the numbers that were dealt. Each balloon went into a gap that was open. A take-back returns the chosen balloon, those that relied on it, and no others (attempt.stet, game.stet, net.stet). | Which balloon the Take back button chooses, and the counts that the page shows. |
-| Help is honest | A game counts as a dead end just when balloons are left and none fits an open gap. A hint is always a move that can be made (advice.stet, attempt.stet). | The page announces a dead end. Following hints wins the game, and a hint only says that a hand can't be finished when that's so. |
-| Stars are earned | There's no star until the hand is empty. A misfit costs one, a hint or a take-back costs another, and no other move costs any (attempt.stet). Recording a game keeps that net's best stars, and leaves the other nets alone (logbook.stet). | The stars that the page shows. |
-| A saved game comes back | Saving an attempt and resuming it at the same level gives the same deal, with the same balloons in the same gaps and the same stars lost. Whatever was saved, the game that's resumed has no balloon that wasn't dealt, or that went into a gap that wasn't open (attempt.stet). | The page saves after every move, and opens the right entry. The trip through JSON and the browser's storage, with one tab or two. That sketches come back too. |
-| The pencil is free | Sketching and rubbing out never change the hand, the net or the stars. A sketch adds itself or changes one number, and each has an empty gap of its own, which the net or an earlier sketch opened. A fit removes only the sketch in its gap, unless the net flies, and a misfit or a hint removes none. Rubbing out and taking back remove only the chosen sketch and those that lose their gap (attempt.stet, sketch.stet). | The limit of six. Which sketch Rub out chooses, and that the page sketches or drops as the pencil says. The counts in the hand. |
-| Inflating is dropping | If a number is sketched more often than the hand holds it, nothing changes. Otherwise just the sketches before the first wrong one become balloons, in order, and the rest stay unless the net flies. It counts as a misfit just when one is wrong, and never as help (attempt.stet). | The sentences, and the number that they name. The result equals that of the same drops made one at a time. |
-| The pencil gives nothing away | The function that gives a circle's number gives the player's own for a sketch (sketch.stet). | The page uses that everywhere, and hides the outlines from a balloon at its true size. Right and wrong sketches look and read alike, apart from the crosses that follow from the player's numbers. |
-| No real drop fits a crossed-out gap | A gap counts as too small just when balloons are left, its sum by the player's numbers is more than each of them, and the net isn't First Light. For a gap that takes real drops, that sum is the true one whatever is sketched, so nothing in the hand fits one that counts as too small (crosses.stet, packing.stet). | The page crosses out just the empty gaps that count as too small, with their names and notes, and keeps them up to date. The notebook shows the same sum. A cross stays inside its gap, and a drop there is judged as any other. |
+| Fits are exact | A number fits just when it's the larger solution of the relation for the gap's sides. That balloon touches all three sides exactly, is smaller than each, and opens three different gaps (gap.stet). | Each balloon is drawn at its true place and size. |
+| The gaps are real | A net starts with its level's three balloons and the four gaps around them. With the pencil off, the gaps on offer are just the open ones, and each lies between circles of the net (net.stet, levels.stet). No balloon overlaps another or leaves the net (packing.stet). | No gap is offered twice. The gaps on offer with the pencil on. The lace of a flown net. |
+| A rejection is described correctly | A balloon is called "too big" just when its number is below the one that fits, and "too small" just when it's above (gap.stet, words.stet). A rejection changes neither the hand nor the net (attempt.stet). | The rest of the sentence, which names the sides and says to go higher or lower. |
+| Every hand can be placed | Any hand that's dealt, in any net, can be placed completely by ordinary drops, with no misfit or help (`flown` in attempt.stet). | Each net does deal a hand, of its stated size, with a choice that matters from the fourth on. |
+| No balloon is lost or made up | After any drops and take-backs, the hand and the net hold just the numbers that were dealt, and each balloon went into a gap that was open. A take-back returns the chosen balloon, those that relied on it, and no others (attempt.stet, game.stet, net.stet). | Which balloon the Take back button chooses. |
+| Help is honest | A game counts as a dead end just when balloons are left and none fits an open gap. A hint is always a move that can be made (advice.stet, attempt.stet). | Following hints wins the game, and a hint only says that a hand can't be finished when that's so. |
+| Stars are earned | There's no star until the hand is empty. A misfit costs one, a hint or a take-back costs another, and no other move costs any (attempt.stet). Recording a game keeps that net's best stars, and leaves the other nets alone (logbook.stet). | |
+| A saved game comes back | A game that's saved and resumed has the same deal, the same balloons in the same gaps, and the same stars lost. Even a damaged save can't add a balloon that wasn't dealt, or put one in a gap that wasn't open (attempt.stet). | Sketches come back too. The page saves after every move, and gets the right game back from the browser's storage, with one tab or two. |
+| The pencil is free | Sketching and rubbing out never change the hand, the net or the stars. Sketching adds one sketch, in an empty gap of its own, or changes one sketch's number. A fit removes only the sketch in its gap, unless the net flies, and a misfit or a hint removes none. Rubbing out and taking back remove only the chosen sketch and those that lose their gap (attempt.stet, sketch.stet). | The limit of six. Which sketch Rub out chooses. The sketches that are left after Rub out or Take back keep their order, which Inflate follows. |
+| Inflating is dropping | If a number is sketched more often than the hand holds it, nothing changes. Otherwise just the sketches before the first wrong one become balloons, in order, and the rest stay unless the net flies. It counts as a misfit just when one is wrong, and never as help (attempt.stet). | The number that a refusal names. The result equals that of the same drops made one at a time. |
+| The pencil gives nothing away | Only one small part: looking up a sketch's number gives the one that you wrote, right or wrong (sketch.stet). | The page never tells the true number, or holds a balloon up to an outline at its true size. Right and wrong sketches look and read alike, apart from the crosses that follow from your numbers. |
+| No real drop fits a crossed-out gap | Outside First Light, and while balloons are left, a gap counts as too small just when its sum, by your numbers, is more than each of them. If such a gap takes real drops, nothing in the hand fits it, whatever is sketched (crosses.stet, packing.stet). | Just the empty gaps that count as too small are crossed out. A cross stays inside its gap, and a drop there is judged as any other. |
 
-The proofs stop at plain values. None covers a view, or the handlers in play.stet and pointer.stet
-that turn a click into a move, so the tests play all twelve nets on the page and read them back. The
-notebook's sums, the lace, dragging, double clicks, the notice of unreadable games and the layout are
-only tested. No test listens to the sound or reads pixels, so the look of the rope, the sketches,
-the dots and the crosses, and that no star shows through the net, were checked by eye. A sketch plays
-no sound.
+The layout and the notice of unreadable games are only tested too. No test listens to the sound or
+reads pixels, so the look of the rope, the sketches, the dots and the crosses, and that no star shows
+through the net, were checked by eye. A sketch plays no sound.
 
-The proofs are about calls that return, so they don't rule out an overflow, which the levels' small
-numbers are far from. That a level's four circles can all touch is checked at run time, each time
-that its net is laid out, and is tested for all twelve. That a hint can be found until the game is won
-is checked on every call, and so is that Inflate has an open gap and a balloon for each of its drops.
+The proofs say that an answer is right, and not that the page can't stop with an error first. They
+don't rule out an overflow, though the nets' small numbers are far from one. Three things are checked
+each time they're needed, instead of being proved: that a net's first four circles can all touch,
+which is tested for all twelve; that a hint can be found until the game is won; and that Inflate has
+an open gap and a balloon for each of its drops.
 
 ## The code
 
