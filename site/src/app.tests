@@ -1,7 +1,7 @@
 import test_tabs { BrowserTab, css, open_tab, wait }
 import ./helpers {
   center_of, choose_level, click_at, fill_first_net, lower_half, middle, open_muted, open_pencil,
-  open_touch_screen, place, place_between, placed, play_solution, sketched, slot, tap_at, text_of,
+  open_short_phone, place, place_between, placed, play_solution, sketched, slot, tap_at, text_of,
   try_in, upper_left, zoom_in,
 }
 import ./levels { Level }
@@ -219,14 +219,6 @@ test "no window cuts off the tray, with the longest farewell or the largest hand
   expect_whole_tray(tab)
   choose_level(tab, :high_noon)
   expect_whole_tray(tab)
-}
-
-fn open_short_phone(level: Level) -> BrowserTab {
-  tab = open_touch_screen()
-  tab.resize(360, 640)
-  tab.click("Turn sound off")
-  choose_level(tab, level)
-  tab
 }
 
 fn expect_all_in_view(tab: BrowserTab) {

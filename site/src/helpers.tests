@@ -41,6 +41,14 @@ pub fn open_touch_screen() -> BrowserTab {
   tab
 }
 
+pub fn open_short_phone(level: Level) -> BrowserTab {
+  tab = open_touch_screen()
+  tab.resize(360, 640)
+  tab.click("Turn sound off")
+  choose_level(tab, level)
+  tab
+}
+
 // Each step doubles the net's size.
 pub fn zoom_in(tab: BrowserTab, steps: Int) {
   for _ in 0..steps { tab.click("Zoom in") }
