@@ -1,8 +1,8 @@
 // When the held balloon is shown in a gap, at its true size.
-import test_tabs { BrowserTab, css }
+import test_tabs { BrowserTab, css, open_tab }
 import ./helpers {
-  center_of, choose_level, click_at, gap_between, open_muted, open_touch_screen, slot, tap_at,
-  text_of,
+  center_of, choose_level, click_at, gap_between, open_muted, open_touch_screen, play_solution,
+  slot, tap_at, text_of,
 }
 import ./levels { Level }
 
@@ -29,6 +29,12 @@ fn drag_44_home(tab: BrowserTab) {
   tab.finger_move(css("#net"), x, y + 56.0 * 1000.0 / tab.bounding_box(css("#net .air")).width)
 }
 
+fn tab_to_53(tab: BrowserTab) {
+  tab.focus("View of the net")
+  for _ in 0..2 { tab.press("tab") }
+  expect tab.is_focused(gap_between("the net, 21 and 32"))
+}
+
 test "after a tap on a dot, a dragged balloon shows only above the finger" {
   tab = open_phone()
   tap_at(tab, middle_of(53))
@@ -53,4 +59,68 @@ test "after a click on a cross, a hinted balloon isn't shown in the net until Ta
   (net, offered) = (tab.bounding_box(css("#net .air")), tab.bounding_box(css(".offered .rubber")))
   expect offered.width.is_near(net.width * 12.0 / 44.0, 1.0)
   expect offered.overlaps(tab.bounding_box(css(".gap:focus")))
+}
+
+type Reaching = by_tab | by_tap | by_click
+type Holding = hinted | tapped | clicked | dragged_by_finger | dragged_by_mouse
+
+fn hold_44(tab: BrowserTab, way: Holding) {
+  match way {
+    :hinted => tab.press("h")
+    :tapped => tab.tap(slot(44))
+    :clicked => tab.click(slot(44))
+    :dragged_by_finger => drag_44_home(tab)
+    :dragged_by_mouse => {
+      tab.hover(slot(44))
+      tab.pointer_down()
+      tab.point_at(css("#net"), 0.0, 0.0)
+    }
+  }
+
+  expect tab.attribute(slot(44), "aria-pressed") == "true"
+}
+
+test "a balloon is previewed just when the keyboard is at a gap, and nothing is being dragged" {
+  set_time_limit(120s)
+  reaching = Reaching.all[each(0..Reaching.all.size)]
+  tab = open_phone()
+  for holding in Holding.all {
+    match reaching {
+      :by_tab => tab_to_53(tab)
+      :by_tap => tap_at(tab, middle_of(53))
+      :by_click => click_at(tab, middle_of(53))
+    }
+
+    hold_44(tab, holding)
+    expect tab.is_visible(css(".offered")) == (reaching == :by_tab and holding == :hinted)
+    tab_to_53(tab)
+    expect tab.is_visible(css(".offered")) == (holding is :hinted | :tapped | :clicked)
+
+    tab.press("escape")
+    if holding == :dragged_by_finger { tab.finger_up() }
+    if holding == :dragged_by_mouse { tab.pointer_up() }
+  }
+}
+
+type Ending = dropped | canceled | escaped | dropped_by_key | net_flown_elsewhere
+
+test "the preview comes back however a drag ends" {
+  set_time_limit(120s)
+  ending = Ending.all[each(0..Ending.all.size)]
+  tab = open_phone()
+  drag_44_home(tab)
+  match ending {
+    :dropped | :canceled => {}
+    :escaped => tab.press("escape")
+    :dropped_by_key => tab.press_in(gap_between("the net, 21 and 29"), "enter")
+    :net_flown_elsewhere => {
+      other = open_tab("/")
+      play_solution(other, :crossroads)
+      other.click("New hand")
+    }
+  }
+
+  if ending == :canceled { tab.cancel_touch() } else { tab.finger_up() }
+  tab.press_in(css("#hand button:last-child"), "enter")
+  expect tab.is_visible(css(".offered"))
 }
