@@ -14,6 +14,8 @@ only been tried in Chromium.
 ## How to play
 
 - Drag a balloon into a gap, or choose the balloon and then the gap. Scroll or pinch to zoom.
+- A tap anywhere in the net does just what a click at that point does, at any zoom, with the pencil
+  on or off. So does a double tap.
 - A double click or double tap zooms too, unless it drops a balloon. Then it's that one drop and
   nothing more. A zoomed net is framed in rope, and a drop only lands in a part of it that shows.
 - Tab goes through the gaps, showing the held balloon in each at its true size unless the pencil is

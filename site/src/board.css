@@ -12,14 +12,18 @@
 .lit { fill: var(--cream); fill-opacity: 0.3; }
 .ring { fill: none; pointer-events: none; }
 
-.gap { fill: var(--cream); opacity: 0.75; outline: none; transition: opacity 0.2s; }
+/* A browser moves a tap onto any button that's near it. So a pointer goes through the net's buttons,
+   and only its position says what it chose. */
+[role="button"] { outline: none; pointer-events: none; }
+
+.gap { fill: var(--cream); opacity: 0.75; transition: opacity 0.2s; }
 .choosing .gap { opacity: 1; }
 .gap:focus-visible { opacity: 1; stroke: #fff; stroke-width: 22; stroke-opacity: 0.5; }
 .gap.crossed { fill: transparent; }
 .cross { fill: none; stroke: var(--cream); stroke-width: 0.28; stroke-linecap: round; opacity: 0.45; pointer-events: none; }
 .gap:focus-visible + .cross { stroke: #000; }
 
-.filled, .sketched { fill: none; outline: none; pointer-events: none; }
+.filled, .sketched { fill: none; }
 .filled:focus-visible, .sketched:focus-visible { stroke: #fff; stroke-width: 16; stroke-opacity: 0.6; filter: drop-shadow(0 0 3px #000); }
 
 .offered { opacity: 0.6; pointer-events: none; }

@@ -91,9 +91,9 @@ view Ring(circle: Circle, is_far: Bool = false) {
   </g>
 }
 
-// A pointer can click anywhere in a gap. This dot marks it, and is its button for the keyboard.
-// It's still there, unpainted, under a cross. With the pencil on, a sketch is the button for its
-// gap.
+// This dot marks a gap, and is its button for the keyboard and for screen readers. A pointer goes
+// through it, to the board. It's still there, unpainted, under a cross. With the pencil on, a
+// sketch is the button for its gap.
 view GapButton(gap: Gap) {
   live room = disc_of(play.rim, gap.balloon())
   live penciled = penciled_on(play.sketches, gap.balloon())

@@ -59,14 +59,16 @@ pub fn slot(number: Int) -> Text {
   css("#hand [aria-label='Balloon {number}'], #hand [aria-label^='Balloon {number},']")
 }
 
+pub fn hover_at(tab: BrowserTab, point: (F64, F64)) { tab.point_at(css("#net"), point.0, point.1) }
+
 pub fn click_at(tab: BrowserTab, point: (F64, F64)) {
-  tab.point_at(css("#net"), point.0, point.1)
+  hover_at(tab, point)
   tab.pointer_down()
   tab.pointer_up()
 }
 
 pub fn double_click_at(tab: BrowserTab, point: (F64, F64)) {
-  tab.point_at(css("#net"), point.0, point.1)
+  hover_at(tab, point)
   tab.double_click(css("#net"))
 }
 

@@ -1,8 +1,9 @@
 import test_tabs { css, open_tab }
 import ./helpers {
-  click_at, fill_first_net, gap_between, middle, open_muted, open_pencil, place_between,
+  center_of, click_at, fill_first_net, hover_at, middle, open_muted, open_pencil, place_between,
   sketch_between, text_of, usual_note,
 }
+import ./levels { Level }
 
 with test_tabs
 
@@ -36,10 +37,11 @@ test "the sums are right in a late net, where the numbers are large" {
 test "a crossed-out gap's note says that it's too small, and its sum still has no answer" {
   tab = open_muted(:crossroads)
   tab.resize(1366, 768)
-  tab.hover(gap_between("21, 29 and 32"))
+  gaps = Level.crossroads.net().first_gaps
+  hover_at(tab, center_of(:crossroads, gaps[3]))
   expect text_of(tab, ".working p") == "2 × (21 + 29 + 32) − −12 | = 164 + 12 = ?"
   expect text_of(tab, ".detail") == "This gap is too small for anything in your hand."
-  tab.hover(gap_between("the net, 21 and 29"))
+  hover_at(tab, center_of(:crossroads, gaps[0]))
   expect text_of(tab, ".working p") == "2 × (−12 + 21 + 29) − 32 | = 76 − 32 = ?"
   expect text_of(tab, ".detail") == usual_note
 }
