@@ -20,7 +20,8 @@ only been tried in Chromium.
   nothing more. A zoomed net is framed in rope, and a drop only lands in a part of it that shows.
 - Tab goes through the gaps, showing the held balloon in each at its true size unless the pencil is
   on, and then through the placed balloons. Enter or Space chooses one. Holding either, or a
-  shortcut, counts as one press.
+  shortcut, counts as one press. Only the keyboard shows a balloon in a gap like that, and never
+  during a drag.
 - The first net is filled by eye. After that, pointing at a gap shows the sum that gives its number.
 - From the fourth net on, a number can fit two gaps, and only one of them opens a home for a smaller
   balloon.

@@ -24,7 +24,11 @@ view Page() {
     on.keydown={handle_key(event)}
     on.pointerdown={pointer.begin_press(event)}
     on.mousedown={echo.mouse_down(event)}
-    on.pointerup={echo.lift(event)}
+    on.pointerup={
+      pointer.end_press(event)
+      echo.lift(event)
+    }
+    on.pointercancel={pointer.end_press(event)}
   >
     <Sheen/>
     <Sky is_flying={@is_flying}/>

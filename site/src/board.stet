@@ -104,15 +104,17 @@ view GapButton(gap: Gap) {
   live dot = dot_in(@room, has_number: @penciled is not none and not @is_sketch)
   var has_focus = false
 
+  // The keyboard holds a balloon up to the gap, as a pointer does, so that it can be judged by eye.
+  // Held up to a sketch's outline, it would give the answer away. In a drag, it would show twice.
+  live has_preview = @has_focus and not play.is_penciling and not pointer.is_dragging
+
   fn choose_by_key(event: KeyEvent) {
     if event.repeat { return }
     if play.held is not none { Window.focus_match("#hand button:enabled", 0) }
     play.drop_in(gap)
   }
 
-  // The keyboard holds a balloon up to the gap, as a pointer does, so that it can be judged by eye.
-  // Held up to a sketch's outline, it would give the answer away.
-  if @has_focus and not play.is_penciling and play.held is some(number) {
+  if @has_preview and play.held is some(number) {
     <g class="offered" aria-hidden="true"><BalloonOver number={number} gap={gap}/></g>
   }
   <circle

@@ -14,6 +14,10 @@ data Carry { center: Point, net_width: F64 }
 
 var carry: Carry? = none
 
+// The id of the pointer that's dragging a balloon from the hand.
+var dragger: Int? = none
+pub live is_dragging = @dragger is not none
+
 // Where in the net the latest press began. By the time of its click, the frame may have zoomed.
 var pressed: Point? = none
 
@@ -82,6 +86,11 @@ pub fn begin_press(event: PointerEvent) {
   echo.press()
 }
 
+// The whole page listens for this, since a balloon's slot may be gone before its drag ends.
+pub fn end_press(event: PointerEvent) {
+  if @dragger == event.id { @dragger = none }
+}
+
 pub fn click(event: PointerEvent) {
   point = @pressed else return
   filled = filled_gap_at(play.game.net, point)
@@ -103,6 +112,7 @@ pub fn click_gap(event: PointerEvent, gap: Gap) {
 }
 
 pub fn drag(event: PointerEvent) {
+  @dragger = event.id
   lift = if event.touch { finger_clearance } else { 0.0 }
   move_to(Point { x: event.client_x, y: event.client_y - lift })
 }

@@ -1,5 +1,5 @@
 // When the held balloon is shown in a gap, at its true size.
-import test_tabs { BrowserTab, css, open_tab }
+import test_tabs { BrowserTab, css, open_tab, wait }
 import ./helpers {
   center_of, choose_level, click_at, gap_between, open_muted, open_touch_screen, play_solution,
   slot, tap_at, text_of,
@@ -84,7 +84,10 @@ test "a balloon is previewed just when the keyboard is at a gap, and nothing is 
   set_time_limit(120s)
   reaching = Reaching.all[each(0..Reaching.all.size)]
   tab = open_phone()
+  tab.set_frame_rate(4)
   for holding in Holding.all {
+    // Without this pause, the next tap would make a double one with the last, and zoom.
+    wait(1s)
     match reaching {
       :by_tab => tab_to_53(tab)
       :by_tap => tap_at(tab, middle_of(53))
