@@ -1,6 +1,9 @@
 // The net can be seen and played in every window from 320 by 256 up.
+import random
 import test_tabs { BrowserTab, css, wait }
-import ./helpers { center_of, click_at, open_muted, slot, text_of, zoom_in }
+import ./helpers {
+  center_of, click_at, open_muted, open_pencil, place_between, slot, text_of, zoom_in,
+}
 import ./levels { Level }
 
 with test_tabs
@@ -50,5 +53,39 @@ test "a net that had room is as wide as it was" {
   ] {
     tab.resize(width, height)
     expect net_width(tab) >= least
+  }
+}
+
+// A step fails if its target is covered, or can't be scrolled to.
+fn expect_playable(tab: BrowserTab, width: Int, height: Int) {
+  tab.resize(width, height)
+  expect net_width(tab) >= 170.0 and not tab.overflows_horizontally(css("html"))
+  page = tab.bounding_box(css("main"))
+  for box in tab.bounding_boxes(css("#net .hoop, .working p, #news, main button")) {
+    expect 0.0 <= box.x and box.x + box.width <= page.width
+  }
+
+  for part in ["Your sky", "Inflate", "Zoom in", css("#notebook"), slot(188), "Start over"] {
+    tab.hover(part)
+  }
+
+  // The frame takes the wheel, and a finger too once it's zoomed, so it mustn't fill the window.
+  frame = tab.bounding_box("View of the net")
+  expect page.height <= F64(height) or frame.height <= F64(height) - 32.0
+}
+
+test "in any window from 320 by 256, the net is large enough and everything is within reach" {
+  set_time_limit(120s)
+  tab = open_pencil(:high_noon)
+  tab.set_reduced_motion(true)
+  place_between(tab, 188, "the net, 12 and 17")
+
+  // These are the least sizes, and those on each side of a change in the layout.
+  height = each(256, 560, 561, 741)
+  for width in [320, 567, 568, 600, 601, 1180, 1181] { expect_playable(tab, width, height) }
+
+  var rng = random.new(height)
+  for _ in 0..6 {
+    expect_playable(tab, 320 + rng.below(400), 256 + rng.below(400))
   }
 }
