@@ -35,6 +35,9 @@ only been tried in Chromium.
   the same net share its game. A reload opens the net last played in any tab.
 - At 360 by 640, every net is at least 270 pixels wide while it's played, and is in view with the
   sum, the hand, the verdict and Pencil. The buttons below them may need a scroll.
+- With the browser's usual font, in any window of at least 320 by 256, the net is at least 170 pixels
+  wide while it's played. The page may scroll down, but not sideways, and the sum, the hand, the
+  verdict and every button are within reach. Below a width of 568, they go under the net.
 - If the saved games can't be read, the sky starts empty, and the page says so until a game has next
   been saved. That save keeps the old text under "logbook.unread". A tab that has already read the
   games keeps them instead, and saves them again at its next move.

@@ -24,7 +24,7 @@ main {
 @keyframes rise { 50% { translate: 0 -15%; scale: 0.74; } to { translate: 0 -2%; scale: 0.9; } }
 @keyframes sway { 50% { transform: translateY(-2%); } }
 
-/* A smaller window has one column of panels, which goes below the net if the window is upright. */
+/* A smaller window has one column of panels. */
 @media (max-width: 1180px), (max-height: 560px) {
   main { grid-template: "stage header" auto "stage notes" auto "stage hand" minmax(0, 1fr) / minmax(0, 1fr) 23rem; }
   .notes { margin: 0 0.5rem; }
@@ -33,9 +33,16 @@ main {
   #news { font-size: 0.875rem; line-height: 1.3; min-height: 2lh; }
 }
 
-@media (max-width: 1180px) and (orientation: portrait) {
+/* That goes below the net if the window is upright, or would leave under 12.5rem beside it. */
+@media (max-width: 1180px) and ((orientation: portrait) or (width < 35.5rem)) {
   main { grid-template: "header" auto "stage" minmax(var(--least-stage, 16rem), 1fr) "notes" auto "hand" auto / minmax(0, 1fr); height: auto; min-height: 100dvh; }
   .tray { max-height: none; }
+}
+
+/* The net takes the wheel, and a finger too once it's zoomed, so this leaves a strip of the window to
+   scroll by. A stage of 232 pixels makes the rim 176 wide. */
+@media (width < 35.5rem) and (orientation: landscape) {
+  main { --least-stage: clamp(232px, 100dvh - 4rem, 16rem); }
 }
 
 @media (max-width: 600px), (max-height: 560px) {

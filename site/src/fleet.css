@@ -21,7 +21,7 @@
   #distant { inset: 0 23rem 0 0; }
 }
 
-@media (max-width: 1180px) and (orientation: portrait) {
+@media (max-width: 1180px) and ((orientation: portrait) or (width < 35.5rem)) {
   #distant { inset: 3.2rem 0 35%; }
 }
 
