@@ -38,6 +38,9 @@ only been tried in Chromium.
 - With the browser's usual font, in any window of at least 320 by 256, the net is at least 170 pixels
   wide while it's played. The page may scroll down, but not sideways, and the sum, the hand, the
   verdict and every button are within reach. Below a width of 568, they go under the net.
+- Pencil, Inflate and the zoom buttons never overlap, in any such window, or with a font of 16 to 24
+  pixels in a window of at least 1280 by 650. From 568 to about 630 wide and under 300 high, Inflate
+  lies over the net's edge, which a zoom can bring out.
 - If the saved games can't be read, the sky starts empty, and the page says so until a game has next
   been saved. That save keeps the old text under "logbook.unread". A tab that has already read the
   games keeps them instead, and saves them again at its next move.

@@ -1,13 +1,23 @@
-/* On a narrow stage, Inflate goes above Pencil to leave the zoom buttons their corner. */
-#pencil-case {
+/* The row's first item holds the zoom buttons' corner. Where there's no room beside that, Inflate
+   goes above Pencil, and if there's still none, both go above the corner. */
+.foot {
   position: absolute;
   z-index: 1;
-  left: 1.5rem;
-  bottom: 1.4rem;
+  inset: auto 0 1.4rem 1.5rem;
+  display: flex;
+  flex-flow: row-reverse wrap-reverse;
+  align-items: flex-start;
+  pointer-events: none;
+}
+.foot::before { content: ""; width: 8.25rem; height: 2.55rem; }
+#pencil-case {
+  flex: 1 1 min-content;
   display: flex;
   flex-wrap: wrap-reverse;
   gap: 0.25rem;
-  max-width: calc(100% - 8.25rem);
+  max-width: max-content;
+  margin-right: auto;
+  pointer-events: auto;
 }
 button {
   display: inline-flex;
@@ -47,6 +57,7 @@ text {
 
 /* There's just room between the window's edge and the basket. */
 @media (max-width: 600px), (max-height: 560px) {
-  #pencil-case { left: 0.5rem; bottom: 0.6rem; }
+  .foot { left: 0.5rem; bottom: 0.6rem; }
+  .foot::before { width: 7.5rem; }
   button { min-height: 2.1rem; padding: 0 0.5rem; font-size: 0.8rem; }
 }

@@ -8,15 +8,17 @@ const drawn_radius = 50.0
 
 // These lie on the stage, where a short phone shows them without a scroll.
 pub view PencilCase() {
-  <div id="pencil-case">
-    <button class="small plain" aria-pressed={play.is_penciling} on.click={play.toggle_pencil()}>
-      <Icon name={icons.pencil}/>"Pencil"
-    </button>
-    if play.is_penciling {
-      <button class="small plain" disabled={play.sketches.is_empty()} on.click={play.inflate()}>
-        "Inflate"
+  <div class="foot">
+    <div id="pencil-case">
+      <button class="small plain" aria-pressed={play.is_penciling} on.click={play.toggle_pencil()}>
+        <Icon name={icons.pencil}/>"Pencil"
       </button>
-    }
+      if play.is_penciling {
+        <button class="small plain" disabled={play.sketches.is_empty()} on.click={play.inflate()}>
+          "Inflate"
+        </button>
+      }
+    </div>
   </div>
 }
 
