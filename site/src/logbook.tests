@@ -1,5 +1,7 @@
 import test_tabs { BrowserTab, css, open_blank_tab, open_tab, wait }
-import ./helpers { choose_level, open_muted, place_between, placed, play_solution, slot, text_of }
+import ./helpers {
+  choose_level, open_muted, open_short_phone, place_between, placed, play_solution, slot, text_of,
+}
 
 test "a reload keeps the net, the hand and any star that was lost" with test_tabs {
   tab = open_tab("/")
@@ -183,4 +185,14 @@ test "the notice is in view in any window, wherever the page is scrolled" with t
       expect not box.overlaps(tab.bounding_box(css("#net .air")))
     }
   }
+}
+
+test "Dismiss removes the notice that a save failed, on a short phone" with test_tabs {
+  tab = open_short_phone(:high_noon)
+  tab.set_storage_full(true)
+  place_between(tab, 24, "the net, 12 and 17")
+  failure = "Your changes couldn't be saved on this device."
+  expect tab.screen().contains(failure)
+  tab.tap("Dismiss")
+  expect not tab.screen().contains(failure)
 }
