@@ -1,6 +1,6 @@
 #!/usr/bin/env node
-// The words on a button have a contrast of at least 4.5 to 1, in light mode and dark, and under the
-// pointer too.
+// The words on every button have a contrast of at least 4.5 to 1, in light mode and dark, and under
+// the pointer too.
 import assert from "node:assert/strict";
 import { withTab } from "./chromium.mjs";
 
@@ -85,6 +85,37 @@ await withTab(async tab => {
     await tab.run(fillStorage);
     await tab.place(24, "the net, 12 and 17");
     assert.deepEqual(await check(tab, scheme, "#notices button"), ["Dismiss"]);
+
+    // Each screen names one of its buttons, to show that it was reached.
+    const checkScreen = async (selector, label) =>
+      assert.ok((await check(tab, scheme, `${selector} button:enabled`)).includes(label), label);
+
+    await tab.openNet("Dewfall", { scheme });
+    await tab.resize(1200, 600);
+    await tab.place(7, "the net, 3 and 6");
+    await checkScreen("body", "Take back 7");
+    await tab.click("#pencil-case button");
+    await tab.click("#hand button:enabled");
+    await tab.click(".gap");
+    await checkScreen("body", "Inflate");
+
+    for (const [opener, label] of [
+      ["Your sky", "12. High Noon"],
+      ["How to play", "Back to the net"],
+      ["Start over", "Empty the net"],
+    ]) {
+      await tab.click(`[aria-label='${opener}']`);
+      await checkScreen("dialog[open]", label);
+      await tab.run(() => document.querySelector("dialog[open]").requestClose());
+    }
+
+    await tab.openNet("First Light", { scheme });
+    for (let moves = 0; moves < 5; moves++) {
+      await tab.click(".controls button:nth-child(2)");
+      await tab.click(".hinted");
+    }
+
+    await checkScreen(".choices", "Next net");
   }
 });
 
