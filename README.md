@@ -41,6 +41,8 @@ only been tried in Chromium.
 - Pencil, Inflate and the zoom buttons never overlap, in any such window, or with a font of 16 to 24
   pixels in a window of at least 1280 by 650. From 568 to about 630 wide and under 300 high, Inflate
   lies over the net's edge, which a zoom can bring out.
+- The words on every button that can be pressed have a contrast of at least 4.5 to 1, in light mode
+  and dark, and under the pointer. That includes Dismiss, on the notice that a save failed.
 - If the saved games can't be read, the sky starts empty, and the page says so until a game has next
   been saved. That save keeps the old text under "logbook.unread". A tab that has already read the
   games keeps them instead, and saves them again at its next move.

@@ -20,8 +20,9 @@ h1, h2 { font-family: var(--font-heading); font-weight: 500; }
 dialog { border-radius: 1.25rem; background: linear-gradient(#1d2052, #3b2c63); color: var(--cream); }
 dialog h2 { font-size: 1.6rem; outline: none; }
 
-button:not(.primary, .plain, .ghost) { border: 1px solid rgb(255 255 255 / 0.22); background: #352c63; }
-button:not(.primary, .plain, .ghost):enabled:hover { background: #483d80; }
+/* Stet's own notices lie outside main. They're pale, and their buttons have dark words. */
+:where(main) button:not(.primary, .plain, .ghost) { border: 1px solid rgb(255 255 255 / 0.22); background: #352c63; }
+:where(main) button:not(.primary, .plain, .ghost):enabled:hover { background: #483d80; }
 
 /* A balloon's color is its number's remainder by 12. Any one net has only four remainders:
    0 1 4 9, or 0 5 8 9, or 2 3 6 11, or 3 6 7 10. Each of those sets has to look good together. */
