@@ -37,7 +37,8 @@ only been tried in Chromium.
   sum, the hand, the verdict and Pencil. The buttons below them may need a scroll.
 - With the browser's usual font, in any window of at least 320 by 256, the net is at least 170 pixels
   wide while it's played. The page may scroll down, but not sideways, and the sum, the hand, the
-  verdict and every button are within reach. Below a width of 568, they go under the net.
+  verdict and every button are within reach. Below a width of 568, the sum and the hand go under the
+  net, whichever way up the window is.
 - Pencil, Inflate and the zoom buttons never overlap, in any such window, or with a font of 16 to 24
   pixels in a window of at least 1280 by 650. From 568 to about 630 wide and under 300 high, Inflate
   lies over the net's edge, which a zoom can bring out.
@@ -115,9 +116,11 @@ nets on the page and read them back.
 | The pencil gives nothing away | Only one small part: looking up a sketch's number gives the one that you wrote, right or wrong (sketch.stet). | The page never tells the true number, or holds a balloon up to an outline at its true size. Right and wrong sketches look and read alike, apart from the crosses that follow from your numbers. |
 | No real drop fits a crossed-out gap | Outside First Light, and while balloons are left, a gap counts as too small just when its sum, by your numbers, is more than each of them. If such a gap takes real drops, nothing in the hand fits it, whatever is sketched (crosses.stet, packing.stet). | Just the empty gaps that count as too small are crossed out. A cross stays inside its gap, and a drop there is judged as any other. |
 
-The layout and the notice of unreadable games are only tested too. No test listens to the sound or
-reads pixels, so the look of the rope, the sketches, the dots and the crosses, and that no star shows
-through the net, were checked by eye. A sketch plays no sound.
+The layout, the preview in a gap, the notices, and that a finger chooses what a mouse does are only
+tested too, at a sample of window sizes and points, and with Chromium's emulated touch. No test
+listens to the sound, and pixels are read only for the buttons' contrast. So the look of the rope, the
+sketches, the dots and the crosses, and that no star shows through the net, were checked by eye. A
+sketch plays no sound.
 
 The proofs say that an answer is right, and not that the page can't stop with an error first. They
 don't rule out an overflow, though the nets' small numbers are far from one. Three things are checked
@@ -127,7 +130,9 @@ an open gap and a balloon for each of its drops.
 
 ## The code
 
-It's all in site/src, with each file's tests and styles beside it.
+It's all in site/src, with each file's tests and styles beside it. The tests in touch, preview and
+windows cut across several files. A page test can't change the browser's font or read a color, so two
+scripts in test/ check those on the built page.
 
 | Part | Files |
 |-|-|

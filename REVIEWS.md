@@ -1,5 +1,7 @@
 # Reviews
 
+The four bugs below have since been fixed, and Pencil no longer covers Zoom in.
+
 ## 2027-01-08, a second look, at 32a26f5
 
 Three bugs, all in what the page shows. None loses a game or a star. The earlier review's bug, below,

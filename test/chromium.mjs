@@ -17,7 +17,9 @@ async function serve(folder) {
     response.end(body);
   });
   await once(server.listen(0, "127.0.0.1"), "listening");
-  return server;
+
+  // If Chromium dies, the server alone shouldn't keep the script waiting.
+  return server.unref();
 }
 
 function launch(profile) {
@@ -105,7 +107,8 @@ class Tab {
 
   // `sides` is as in "the net, 21 and 29".
   async place(number, sides) {
-    await this.click(`#hand :is([aria-label='Balloon ${number}'], [aria-label^='Balloon ${number},'])`);
+    const name = `Balloon ${number}`;
+    await this.click(`#hand :is([aria-label='${name}'], [aria-label^='${name},'])`);
     await this.click(`[aria-label^='Gap between ${sides},']`);
   }
 }

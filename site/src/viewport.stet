@@ -16,8 +16,7 @@ pub fn show(part: Zoom) { @zoom = part }
 
 pub fn show_all() { @zoom = Zoom.new() }
 
-// Pans to whatever the keyboard has reached. A click gives the focus too, but the net mustn't move
-// under a pointer that's down.
+// Pans to whatever the keyboard has reached.
 pub fn follow_focus() {
   if @zoom.scale == 1.0 { return }
   focused = page.rect("#net :focus-visible") else return
