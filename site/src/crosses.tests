@@ -1,7 +1,7 @@
 import test_tabs { BrowserTab, css, open_tab }
 import ./helpers {
   center_of, choose_level, gap_between, open_muted, open_pencil, place, place_between, place_each,
-  play_solution, sketch_between, slot, text_of, try_in,
+  play_solution, sketch_between, slot, text_of, try_in, working,
 }
 import ./layout { disc_of }
 import ./levels { Level }
@@ -117,6 +117,20 @@ test "beside a wrong sketch, the crosses go by the player's number" {
   tab.press_in(slot(44), "enter")
   tab.press_in(sketch_between("the net, 21 and 29"), "enter")
   expect_marks(tab, dots + ["net/21/44", "net/29/44"], crosses + ["21/29/44"])
+}
+
+test "a cross follows the sum that's shown, even when wrong sketches take that below zero" {
+  tab = open_pencil(:crossroads)
+  place_each(tab, [(128, "the net, 21 and 29"), (44, "the net, 21 and 128")])
+  expect_marks(
+    tab,
+    ["net/21/32", "net/29/32", "net/21/44"],
+    ["21/29/32", "net/29/128", "21/29/128", "net/44/128", "21/44/128"],
+  )
+  tab.focus(gap_between("the net, 21 and 44"))
+  expect working(tab) == "2 × (−12 + 21 + 44) − 128 = 106 − 128 = ?"
+  tab.focus(gap_between("the net, 44 and 128"))
+  expect working(tab) == "2 × (−12 + 44 + 128) − 21 = 320 − 21 = ?"
 }
 
 test "a real fit puts right the crosses that a wrong sketch made" {

@@ -119,6 +119,12 @@ pub fn center_of(level: Level, gap: Gap) -> (F64, F64) {
   (center.x, center.y)
 }
 
+// The middle of the gap that this number fits, of the four that the level starts with.
+pub fn first_home_of(level: Level, number: Int) -> (F64, F64) {
+  gap = level.net().first_gaps.first_where(gap => gap.number() == number) else panic("no such gap")
+  center_of(level, gap)
+}
+
 pub fn try_in(tab: BrowserTab, number: Int, rim: Circle, gap: Gap) {
   tab.press_in(slot(number), "enter")
   tab.press_in(css("[aria-label^='Gap {whereabouts(rim, gap)}']"), "enter")
@@ -132,3 +138,6 @@ pub fn play_solution(tab: BrowserTab, level: Level) {
 pub fn placed(tab: BrowserTab) -> Text { tab.texts(css("#net .placed text")).join(" ") }
 
 pub fn text_of(tab: BrowserTab, selector: Str) -> Text { tab.texts(css(selector)).join(" | ") }
+
+// The sum that the notebook shows, on one line.
+pub fn working(tab: BrowserTab) -> Text { tab.texts(css(".working p")).join(" ") }

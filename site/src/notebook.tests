@@ -16,6 +16,18 @@ test "the pattern stays hidden until the first net is full" {
   expect text_of(tab, "#relation") == "10² = 2 × 50"
 }
 
+test "First Light is filled by eye when it's played again, too" {
+  tab = open_muted(:first_light)
+  fill_first_net(tab)
+  expect text_of(tab, "#notebook h2") == "The pattern"
+  tab.click("Play again")
+  expect text_of(tab, "#hand text") == "3 | 6" and tab.is_visible("Balloon 3")
+  expect tab.is_visible("Balloon 6, 4 left") and text_of(tab, "#notebook h2") == "A hidden pattern"
+  hover_at(tab, middle)
+  expect tab.count(css(".lit")) == 1 and tab.count(css(".working, .ring, .cross")) == 0
+  expect not tab.is_visible("Pencil")
+}
+
 test "an open gap's sum is shown without its answer" {
   tab = open_tab("/")
   fill_first_net(tab)

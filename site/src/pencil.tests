@@ -2,7 +2,7 @@ import test_tabs { BrowserTab, css, open_tab }
 import ./helpers {
   center_of, choose_level, click_at, gap_between, place, is_pencil_on, open_muted, open_pencil,
   place_between, place_each, placed, play_solution, sketch_between, sketched, slot, text_of, try_in,
-  usual_note,
+  usual_note, working,
 }
 import ./levels { Level }
 
@@ -10,7 +10,7 @@ with test_tabs
 
 fn sum_of(tab: BrowserTab, target: Str) -> Text {
   tab.focus(target)
-  tab.texts(css(".working p")).join(" ")
+  working(tab)
 }
 
 test "the pencil goes on and off by its button or its key, and the net shows which" {

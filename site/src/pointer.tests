@@ -2,7 +2,7 @@ import test_tabs { BoundingBox, BrowserTab, css, open_tab, wait }
 import ./helpers {
   center_of, choose_level, open_pencil, sketched, double_click_at, fill_first_net, lower_half,
   lower_left, lower_right, middle, open_muted, open_touch_screen, place, placed, slot, tap_at,
-  text_of, upper_left, upper_right, zoom_in,
+  first_home_of, gap_between, play_solution, text_of, upper_left, upper_right, zoom_in,
 }
 import ./layout { disc_of }
 import ./levels { Level }
@@ -383,4 +383,35 @@ test "a dragged number doesn't land behind the pencil's buttons" {
     tab.pointer_up()
     expect sketched(tab) == numbers
   }
+}
+
+test "a screen reader's clicks, which no press comes before, drop and choose balloons" {
+  tab = open_muted(:crossroads)
+  for (number, sides) in [(44, "the net, 21 and 29"), (53, "the net, 21 and 32")] {
+    tab.fire_event(slot(number), "click")
+    tab.fire_event(gap_between(sides), "click")
+    expect text_of(tab, "#news") == "{number} fits exactly, and opens three new gaps."
+  }
+
+  tab.fire_event(css("#net [aria-label^='Balloon 44 between']"), "click")
+  expect tab.is_visible("Take back 44")
+  tab.fire_event(gap_between("21, 29 and 32"), "click")
+  expect tab.is_visible("Take back 53")
+  expect text_of(tab, ".detail") == "This gap is too small for anything in your hand."
+}
+
+test "a drag that the browser cancels drops nothing, and costs no star" {
+  set_time_limit(120s)
+  tab = open_touch_screen()
+  tab.resize(390, 844)
+  choose_level(tab, :crossroads)
+  (x, y) = first_home_of(:crossroads, 44)
+  tab.finger_down(slot(53), 25.0, 25.0)
+  tab.finger_move(css("#net"), x, y + 56.0 * 1000.0 / tab.bounding_box(css("#net .air")).width)
+  traces = css("#carried, #hand [aria-pressed=true], .lit, .misfit")
+  expect tab.count(traces) == 3
+  tab.cancel_touch()
+  expect tab.count(traces) == 0 and placed(tab) == "21 29 32"
+  play_solution(tab, :crossroads)
+  expect tab.count(css("#stars .earned")) == 3
 }

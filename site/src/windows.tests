@@ -46,6 +46,29 @@ test "in a small, wide window, a net can be zoomed, played to the end and left" 
   expect text_of(tab, "#level") == "Net 5 of 12 · Orchard"
 }
 
+// Which side of the net a panel is on.
+fn side_of(tab: BrowserTab, selector: Str) -> Str {
+  (net, panel) = (tab.bounding_box(css("#net .air")), tab.bounding_box(css(selector)))
+  if panel.x + panel.width <= net.x { return "left" }
+  if panel.x >= net.x + net.width { return "right" }
+  if panel.y >= net.y + net.height { "under" } else { "over" }
+}
+
+test "the sum and the hand go under the net, to its right, or one on each side" {
+  tab = open_muted(:crossroads)
+  for (width, height, sum, hand) in [
+    (567, 400, "under", "under"),
+    (820, 1180, "under", "under"),
+    (568, 400, "right", "right"),
+    (1180, 700, "right", "right"),
+    (1181, 560, "right", "right"),
+    (1181, 561, "left", "right"),
+  ] {
+    tab.resize(width, height)
+    expect side_of(tab, "#notebook") == sum and side_of(tab, "#hand") == hand
+  }
+}
+
 test "a net that had room is as wide as it was" {
   tab = open_muted(each(Level.crossroads, Level.high_noon))
   for (width, height, least) in [
