@@ -1,5 +1,6 @@
 // The net that's being filled.
 import page { Window }
+import ./attention
 import ./balloon { Balloon }
 import ./circle { Circle }
 import ./flight { Lace }
@@ -35,7 +36,7 @@ view Drawing() {
     role="group"
     aria-label="The net"
     class.choosing={play.held is not none}
-    class.aiming={play.aimed is not none}
+    class.aiming={attention.aimed is not none}
   >
     <Mesh/>
     if play.is_penciling { <GraphPaper/> }
@@ -129,11 +130,11 @@ view GapButton(gap: Gap) {
     aria-label="{@name} {whereabouts(play.rim, gap, sketches: play.sketches)}{@ending}"
     on.focus={
       @has_focus = true
-      play.aim(gap)
+      attention.aim(gap)
     }
     on.blur={
       @has_focus = false
-      play.aim(none)
+      attention.aim(none)
     }
     on.click={
       event.stop_propagation()
@@ -168,10 +169,10 @@ view BalloonButton(gap: Gap) {
     aria-label="Balloon {gap.number()} {whereabouts(play.rim, gap)}"
     on.click={
       event.stop_propagation()
-      play.study(gap)
+      attention.choose(gap)
     }
-    on.keydown.enter.prevent={play.study(gap)}
-    on.keydown.space.prevent={play.study(gap)}
+    on.keydown.enter.prevent={attention.choose(gap)}
+    on.keydown.space.prevent={attention.choose(gap)}
   />
 }
 

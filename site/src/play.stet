@@ -2,6 +2,7 @@
 import storage
 import tab
 import ./attempt { Attempt }
+import ./attention
 import ./crosses { is_too_small }
 import ./gap { Gap, Verdict }
 import ./levels { Level }
@@ -26,15 +27,6 @@ pub var attempt = @logbook.attempt(@logbook.current)
 pub var news = News.nothing
 pub var is_penciling = false
 
-// The gap under the pointer or the keyboard's focus.
-pub var aimed: Gap? = none
-
-// The gap that was last chosen or tried, which may have been filled since.
-pub var studied: Gap? = none
-
-// The gap that was chosen since the pencil was last used. Writing over a sketch doesn't choose it.
-var chosen: Gap? = none
-
 pub live game = @attempt.game
 pub live rim = @game.net.rim
 pub live sketches = @attempt.sketches
@@ -46,7 +38,7 @@ pub live board = if @is_penciling { outlined(@game.net, @sketches) } else { @gam
 pub fn is_crossed_out(gap: Gap) -> Bool { @board.is_open(gap) and is_too_small(@attempt, gap) }
 
 // A gap that a sketch opened goes away with that sketch, or with the pencil.
-pub live shown: Gap? = [@aimed, @studied]
+pub live shown: Gap? = [attention.aimed, attention.selected]
   .filter_map(gap => gap)
   .first_where(gap => @board.is_open(gap) or @board.filled.has(gap))
 
@@ -62,8 +54,8 @@ pub live held: Int? = match @news {
   else => none
 }
 
-// Take back applies to the balloon that was chosen, or that a hint marks, or else to the latest.
-pub live retractable: Gap? = if @studied is some(gap) and @game.net.filled.has(gap) {
+// Take back applies to the selected gap's balloon, or to one that a hint marks, or else the latest.
+pub live retractable: Gap? = if attention.selected is some(gap) and @game.net.filled.has(gap) {
   gap
 } else if @news is :hinted(:take_back(gap)) {
   gap
@@ -71,9 +63,10 @@ pub live retractable: Gap? = if @studied is some(gap) and @game.net.filled.has(g
   @game.net.filled.last()
 }
 
-// Rub out applies to the sketch that was chosen, or else to the latest.
+// Rub out applies to the sketch that was just chosen, or else to the latest. Writing over a sketch
+// is a move, and so doesn't choose it.
 pub live erasable: Sketch? =
-  @sketches.first_where(sketch => sketch.gap == @chosen) else @sketches.last()
+  @sketches.first_where(sketch => attention.is_freshly_chosen(sketch.gap)) else @sketches.last()
 
 // A level that was left half filled goes on from there.
 pub fn open(level: Level) {
@@ -108,9 +101,7 @@ fn show(next: Attempt) {
   @attempt = next
   if not @attempt.has_pencil() { @is_penciling = false }
   @news = :nothing
-  @aimed = none
-  @studied = none
-  @chosen = none
+  attention.clear()
   viewport.show_all()
 }
 
@@ -130,32 +121,31 @@ pub fn put_down() {
   if @held is not none { @news = :nothing }
 }
 
-pub fn aim(gap: Gap?) { @aimed = gap }
-
-pub fn study(gap: Gap?) {
-  @studied = gap
-  @chosen = gap
-}
-
 pub fn toggle_pencil() {
   @is_penciling = not @is_penciling and @attempt.has_pencil()
-  @chosen = none
+  attention.forget_choice()
 }
 
-// Tries the held balloon in the gap, or sketches it there. If none is held, this only studies the
+// Every move ends here.
+fn finish_move(news: News, gap: Gap) {
+  @news = news
+  attention.follow_move(gap)
+  save()
+}
+
+// Tries the held balloon in the gap, or sketches it there. If none is held, this only chooses the
 // gap.
 pub fn drop_in(gap: Gap) {
-  study(gap)
+  attention.choose(gap)
   number = @held else return
   if @is_penciling { return sketch_in(gap, number) }
   verdict = @attempt.drop(number, gap) else return
-  @news = :dropped(number, gap)
-  finish_drop(verdict, number)
+  finish_move(:dropped(number, gap), gap)
+  answer_drop(verdict, number)
 }
 
-fn finish_drop(verdict: Verdict, number: Int) {
-  @aimed = none
-  save()
+// Sounds the verdict, and lets a full net fly.
+fn answer_drop(verdict: Verdict, number: Int) {
   sound.play_verdict(verdict, @game.net, number)
   if @game.is_won() {
     @is_penciling = false
@@ -166,27 +156,22 @@ fn finish_drop(verdict: Verdict, number: Int) {
 
 fn sketch_in(gap: Gap, number: Int) {
   stroke = @attempt.sketch(number, gap) else return
-  @news = if stroke == :drawn { :sketched(number, gap) } else { :too_far_ahead }
-  @aimed = none
-  @chosen = none
-  save()
+  finish_move(if stroke == :drawn { :sketched(number, gap) } else { :too_far_ahead }, gap)
 }
 
 pub fn inflate() {
   last = copy (@sketches.last() else return)
   count = @sketches.size
-  inflation = @attempt.inflate()
-  @news = match inflation {
-    :all_fit => :inflated(count)
-    :misfit(sketch) => :dropped(sketch.number, sketch.gap)
-    :overdrawn(number) => :overdrawn(number)
+  match @attempt.inflate() {
+    :all_fit => finish_inflating(:inflated(count), last)
+    :misfit(sketch) => finish_inflating(:dropped(sketch.number, sketch.gap), sketch)
+    :overdrawn(number) => @news = :overdrawn(number)
   }
+}
 
-  if inflation is :overdrawn(_) { return }
-  tried = if inflation is :misfit(sketch) { sketch } else { last }
-  @studied = tried.gap
-  @chosen = none
-  finish_drop(tried.gap.judge(tried.number), tried.number)
+fn finish_inflating(news: News, last_tried: Sketch) {
+  finish_move(news, last_tried.gap)
+  answer_drop(last_tried.gap.judge(last_tried.number), last_tried.number)
 }
 
 // With the pencil on, Take back becomes Rub out.
@@ -198,11 +183,7 @@ fn rub_out() {
   sketch = @erasable else return
   size_before = @sketches.size
   @attempt.rub_out(sketch.gap)
-  @news = :rubbed_out(sketch.number, size_before - @sketches.size - 1)
-  @aimed = none
-  @studied = sketch.gap
-  @chosen = none
-  save()
+  finish_move(:rubbed_out(sketch.number, size_before - @sketches.size - 1), sketch.gap)
 }
 
 fn take_back() {
@@ -210,18 +191,12 @@ fn take_back() {
   gap = @retractable else return
   size_before = @game.hand.size
   @attempt.take_back(gap)
-  @news = :took_back(gap.number(), @game.hand.size - size_before - 1)
-  @aimed = none
-  @studied = gap
-  save()
+  finish_move(:took_back(gap.number(), @game.hand.size - size_before - 1), gap)
 }
 
 pub fn hint() {
   advice = @attempt.hint() else return
   @is_penciling = false
-  @news = :hinted(advice)
-  @aimed = none
-  @studied = advice.gap()
-  save()
+  finish_move(:hinted(advice), advice.gap())
   viewport.show_all()
 }

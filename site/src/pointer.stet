@@ -1,5 +1,6 @@
 // Follows the pointer while it aims at a gap or carries a balloon.
 import page { Window }
+import ./attention
 import ./balloon { LooseBalloon }
 import ./echo { is_echo }
 import ./gap { Gap }
@@ -69,7 +70,7 @@ fn position_of(event: PointerEvent) -> Point { Point { x: event.client_x, y: eve
 
 fn move_to(position: Point) {
   @carry = net_box().map(box => Carry { center: position, net_width: box.width })
-  play.aim(gap_under(position))
+  attention.aim(gap_under(position))
 }
 
 pub fn hover(event: PointerEvent) {
@@ -78,7 +79,7 @@ pub fn hover(event: PointerEvent) {
 
 pub fn leave() {
   @carry = none
-  play.aim(none)
+  attention.aim(none)
 }
 
 pub fn begin_press(event: PointerEvent) {
@@ -99,7 +100,7 @@ pub fn click(event: PointerEvent) {
   if playable_gap_at(point) is some(gap) and (filled is none or play.held is not none) {
     click_gap(event, gap)
   } else if not is_echo(event) {
-    play.study(filled)
+    attention.choose(filled)
   }
 }
 
@@ -107,7 +108,7 @@ pub fn click_gap(event: PointerEvent, gap: Gap) {
   if play.held is not none {
     echo.drop_in(gap, event)
   } else if not is_echo(event) {
-    play.study(gap)
+    attention.choose(gap)
   }
 }
 
