@@ -13,6 +13,7 @@ import ./notebook { Notebook }
 import ./pencil { PencilCase }
 import ./play
 import ./pointer { CarriedBalloon }
+import ./saves
 import ./scenery { Hills, Sky }
 import ./viewport { Viewport }
 
@@ -45,7 +46,7 @@ view Page() {
     </section>
     <Stage key={play.attempt.level}/>
     <div class="notes">
-      if play.has_lost_games {
+      if saves.has_lost_games {
         <p id="notice" role="alert">
           "Your saved games couldn't be read, so your sky starts empty."
         </p>

@@ -27,7 +27,12 @@ pub view Board() {
 }
 
 view Drawing() {
-  live lit: Gap? = if play.shown is some(gap) and play.board.is_open(gap) { gap } else { none }
+  live lit: Gap? = if play.shown is some(gap) and play.playable_net.is_open(gap) {
+    gap
+  } else {
+    none
+  }
+
   live sketched = if play.is_penciling { play.sketches.map(sketch => sketch.gap) } else { [] }
 
   <svg
@@ -51,7 +56,7 @@ view Drawing() {
     if play.game.is_won() {
       <Lace net={play.game.net}/>
     } else {
-      for gap in play.board.open_gaps().sorted_by(gap => gap.number()) + @sketched
+      for gap in play.playable_net.open_gaps().sorted_by(gap => gap.number()) + @sketched
           key gap.balloon().place() {
         <GapButton gap={gap}/>
       }

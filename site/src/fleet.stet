@@ -8,13 +8,14 @@ import ./layout { net_radius }
 import ./levels { Level }
 import ./play
 import ./rigging { Rigging }
+import ./saves
 
 // Anything finer would be less than a pixel across.
 const finest_lace = 7.0
 
 pub view DistantNets() {
   <div id="distant" aria-hidden="true">
-    for level in play.logbook.flown() {
+    for level in saves.logbook.flown() {
       if level == play.attempt.level { continue }
       <div class="drifting spot-{Int(level)}" style.animation-delay="{-3 * Int(level)}s">
         <Miniature level={level} is_full={true}/>
@@ -33,7 +34,7 @@ pub view NetChooser(on.close) {
     <header>
       <hgroup>
         <h2>"Your sky"</h2>
-        <p id="tally">"{play.logbook.flown().size} of {Level.all.size} nets aloft"</p>
+        <p id="tally">"{saves.logbook.flown().size} of {Level.all.size} nets aloft"</p>
       </hgroup>
       <button class="ghost icon" aria-label="Close" on.click={on.close()}>
         <Icon name={icons.x}/>
@@ -46,7 +47,7 @@ pub view NetChooser(on.close) {
 }
 
 view NetButton(level: Level, on.choose) {
-  live stars = play.logbook.stars(level)
+  live stars = saves.logbook.stars(level)
 
   <button
     class="plain"

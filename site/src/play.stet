@@ -1,29 +1,17 @@
 // The game that's on the screen, and everything that the player can do to it.
-import storage
-import tab
 import ./attempt { Attempt }
 import ./attention
 import ./crosses { is_too_small }
 import ./gap { Gap, Verdict }
 import ./levels { Level }
-import ./logbook { Logbook, read_logbook }
+import ./saves
 import ./sketch { Sketch, outlined }
 import ./sound
 import ./viewport
 import ./words { News }
 
-live saved =
-  storage.slot("logbook", Logbook {}, from_text: read_logbook, on.outside_change: catch_up())
-
-pub live logbook = @saved.value
-
-// A tab that has read or saved its games keeps them, even if what's saved is spoiled afterward. A
-// save that fails leaves a value in the slot too, which is no reason to stop saying so.
-var has_failed_to_replace = false
-pub live has_lost_games = @saved.is_unreadable and (@saved.found is none or @has_failed_to_replace)
-
 // This doesn't follow the logbook's current net, so each tab can play a different one.
-pub var attempt = @logbook.attempt(@logbook.current)
+pub var attempt = saves.logbook.attempt(saves.logbook.current)
 pub var news = News.nothing
 pub var is_penciling = false
 
@@ -31,16 +19,18 @@ pub live game = @attempt.game
 pub live rim = @game.net.rim
 pub live sketches = @attempt.sketches
 
-// The net whose open gaps take drops.
-pub live board = if @is_penciling { outlined(@game.net, @sketches) } else { @game.net }
+// The net whose open gaps take drops. With the pencil on, the sketches count as its balloons.
+pub live playable_net = if @is_penciling { outlined(@game.net, @sketches) } else { @game.net }
 
 // Only an empty gap has a cross. With the pencil off, a sketch leaves its gap empty.
-pub fn is_crossed_out(gap: Gap) -> Bool { @board.is_open(gap) and is_too_small(@attempt, gap) }
+pub fn is_crossed_out(gap: Gap) -> Bool {
+  @playable_net.is_open(gap) and is_too_small(@attempt, gap)
+}
 
 // A gap that a sketch opened goes away with that sketch, or with the pencil.
 pub live shown: Gap? = [attention.aimed, attention.selected]
   .filter_map(gap => gap)
-  .first_where(gap => @board.is_open(gap) or @board.filled.has(gap))
+  .first_where(gap => @playable_net.is_open(gap) or @playable_net.filled.has(gap))
 
 pub live hinted: Gap? = if @news is :hinted(advice) { advice.gap() } else { none }
 
@@ -70,7 +60,7 @@ pub live erasable: Sketch? =
 
 // A level that was left half filled goes on from there.
 pub fn open(level: Level) {
-  latest = @logbook.attempt(level)
+  latest = saves.logbook.attempt(level)
   begin(if latest.game.is_won() { Attempt(level, latest.seed) } else { latest })
 }
 
@@ -81,35 +71,16 @@ pub fn deal_again() { begin(@attempt.redealt()) }
 fn begin(next: Attempt) {
   @is_penciling = false
   show(next)
-  save()
+  saves.record(@attempt)
 }
 
-// Tabs on the same net share its game, or a move in one would be saved over those made in another.
-fn catch_up() {
-  entry = @logbook.entry(@attempt.level) else return
-  if entry.latest != @attempt.saved() { show(@logbook.attempt(entry.level)) }
-}
-
-// A browser may freeze a hidden tab, which then misses what the others save.
-task catch_up_when_shown {
-  run while tab.visible
-
-  @saved.read_again()
-}
-
-fn show(next: Attempt) {
+// Puts another game on the screen, without saving it.
+pub fn show(next: Attempt) {
   @attempt = next
   if not @attempt.has_pencil() { @is_penciling = false }
   @news = :nothing
   attention.clear()
   viewport.show_all()
-}
-
-fn save() {
-  latest = @attempt
-  is_replacing = @has_lost_games
-  @saved.change(it => it.record(latest))
-  @has_failed_to_replace = is_replacing and @saved.has_failed
 }
 
 // Picking the balloon that a hint has named leaves the hint showing.
@@ -130,7 +101,7 @@ pub fn toggle_pencil() {
 fn finish_move(news: News, gap: Gap) {
   @news = news
   attention.follow_move(gap)
-  save()
+  saves.record(@attempt)
 }
 
 // Tries the held balloon in the gap, or sketches it there. If none is held, this only chooses the

@@ -57,11 +57,11 @@ fn playable_gap_at(point: Point) -> Gap? {
   if play.game.is_won() { return none }
 
   // The pencil can also write over a sketch.
-  if filled_gap_at(play.board, point) is some(gap) and not play.game.net.filled.has(gap) {
+  if filled_gap_at(play.playable_net, point) is some(gap) and not play.game.net.filled.has(gap) {
     return gap
   }
 
-  gap_at(play.board, point)
+  gap_at(play.playable_net, point)
 }
 
 fn gap_under(position: Point) -> Gap? { playable_gap_at(try in_net(position)) }
