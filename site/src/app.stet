@@ -3,6 +3,7 @@ import widgets/tooltips
 import ./balloon { Sheen }
 import ./board { Board }
 import ./controls { Controls }
+import ./drag
 import ./echo
 import ./fleet { DistantNets }
 import ./flight { Farewell }
@@ -26,10 +27,10 @@ view Page() {
     on.pointerdown={pointer.begin_press(event)}
     on.mousedown={echo.mouse_down(event)}
     on.pointerup={
-      pointer.end_press(event)
+      drag.end(event)
       echo.lift(event)
     }
-    on.pointercancel={pointer.end_press(event)}
+    on.pointercancel={drag.end(event)}
   >
     <Sheen/>
     <Sky is_flying={@is_flying}/>

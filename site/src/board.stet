@@ -3,6 +3,7 @@ import page { Window }
 import ./attention
 import ./balloon { Balloon }
 import ./circle { Circle }
+import ./drag
 import ./flight { Lace }
 import ./gap { Gap }
 import ./layout { Disc, disc_of, dot_in, outline_of, radius_of }
@@ -112,7 +113,7 @@ view GapButton(gap: Gap) {
 
   // The keyboard holds a balloon up to the gap, as a pointer does, so that it can be judged by eye.
   // Held up to a sketch's outline, it would give the answer away. In a drag, it would show twice.
-  live has_preview = @has_focus and not play.is_penciling and not pointer.is_dragging
+  live has_preview = @has_focus and not play.is_penciling and not drag.is_under_way
 
   fn choose_by_key(event: KeyEvent) {
     if event.repeat { return }

@@ -1,10 +1,9 @@
 // The balloons that are still to be placed.
 import icons { Icon }
 import page { Window }
-import extra/gestures
 import ./balloon { LooseBalloon }
+import ./drag
 import ./play
-import ./pointer
 import ./sketch { times_sketched }
 
 pub view Hand() {
@@ -22,38 +21,8 @@ pub view Hand() {
 view Slot(number: Int) {
   live count = play.game.hand.count(other => other == number)
   live penciled = times_sketched(play.sketches, number)
-  var pointers = gestures.Pointers.new()
 
-  // This outlasts the drag, since the browser follows a drag with a click that has to be ignored.
-  var has_dragged = false
-
-  fn press(event: PointerEvent) {
-    @has_dragged = false
-    if event.button == 0 and @count > 0 { @pointers.press(event) }
-  }
-
-  fn move(event: PointerEvent) {
-    if @pointers.move(event) is none { return }
-    if not @has_dragged { play.pick(number) }
-    @has_dragged = true
-    if play.held == number { pointer.drag(event) }
-  }
-
-  // By now, Escape or a second finger may have taken the balloon away.
-  fn lift(event: PointerEvent) {
-    @pointers.lift(event)
-    if not @has_dragged { return }
-    if play.held == number { pointer.let_go() } else if play.held is none { pointer.leave() }
-  }
-
-  fn cancel(event: PointerEvent) {
-    @pointers.cancel(event)
-    if @has_dragged { pointer.abandon_drag() }
-  }
-
-  fn toggle(event: PointerEvent) {
-    is_from_keyboard = event.click_count == 0
-    if @has_dragged and not is_from_keyboard { return }
+  fn toggle(is_from_keyboard: Bool) {
     if play.held == number and play.hinted is none { return play.put_down() }
     play.pick(number)
     if is_from_keyboard {
@@ -61,16 +30,13 @@ view Slot(number: Int) {
     }
   }
 
-  <button
+  <drag.Handle
+    number={number}
     class="plain slot"
     aria-label={slot_label(number, @count, @penciled)}
     aria-pressed={play.held == number}
     disabled={@count == 0}
-    on.pointerdown={press(event)}
-    on.pointermove={move(event)}
-    on.pointerup={lift(event)}
-    on.pointercancel={cancel(event)}
-    on.click={toggle(event)}
+    on.choose={toggle(value)}
   >
     <span
       class="bob"
@@ -83,7 +49,7 @@ view Slot(number: Int) {
     if @penciled > 0 {
       <span class="tally"><Icon name={icons.pencil}/>{@penciled}</span>
     }
-  </button>
+  </drag.Handle>
 }
 
 fn slot_label(number: Int, count: Int, penciled: Int) -> Text {

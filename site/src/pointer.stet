@@ -7,17 +7,10 @@ import ./gap { Gap }
 import ./layout { Point, filled_gap_at, gap_at, net_radius, radius_of }
 import ./play
 
-// A dragged balloon floats this many pixels above a finger, which would otherwise hide it.
-const finger_clearance = 56.0
-
-// Where the held balloon is drawn, in the window's pixels.
+// Where the held balloon is drawn, in the window's pixels, in a hover or a drag alike.
 data Carry { center: Point, net_width: F64 }
 
 var carry: Carry? = none
-
-// The id of the pointer that's dragging a balloon from the hand.
-var dragger: Int? = none
-pub live is_dragging = @dragger is not none
 
 // Where in the net the latest press began. By the time of its click, the frame may have zoomed.
 var pressed: Point? = none
@@ -66,9 +59,11 @@ fn playable_gap_at(point: Point) -> Gap? {
 
 fn gap_under(position: Point) -> Gap? { playable_gap_at(try in_net(position)) }
 
+pub fn gap_under_balloon() -> Gap? { gap_under(try @carry?.center) }
+
 fn position_of(event: PointerEvent) -> Point { Point { x: event.client_x, y: event.client_y } }
 
-fn move_to(position: Point) {
+pub fn move_to(position: Point) {
   @carry = net_box().map(box => Carry { center: position, net_width: box.width })
   attention.aim(gap_under(position))
 }
@@ -85,11 +80,6 @@ pub fn leave() {
 pub fn begin_press(event: PointerEvent) {
   @pressed = in_net(position_of(event))
   echo.press()
-}
-
-// The whole page listens for this, since a balloon's slot may be gone before its drag ends.
-pub fn end_press(event: PointerEvent) {
-  if @dragger == event.id { @dragger = none }
 }
 
 pub fn click(event: PointerEvent) {
@@ -110,23 +100,6 @@ pub fn click_gap(event: PointerEvent, gap: Gap) {
   } else if not is_echo(event) {
     attention.choose(gap)
   }
-}
-
-pub fn drag(event: PointerEvent) {
-  @dragger = event.id
-  lift = if event.touch { finger_clearance } else { 0.0 }
-  move_to(Point { x: event.client_x, y: event.client_y - lift })
-}
-
-// Ends a drag. A balloon that isn't over a gap goes back to the hand, and that's not a miss.
-pub fn let_go() {
-  if @carry is some(carry) and gap_under(carry.center) is some(gap) { play.drop_in(gap) }
-  abandon_drag()
-}
-
-pub fn abandon_drag() {
-  play.put_down()
-  leave()
 }
 
 // The held balloon is shown at its true size, so that it can be judged by eye. The pencil only
