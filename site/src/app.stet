@@ -2,9 +2,9 @@ import widgets/dialog
 import widgets/tooltips
 import ./balloon { Sheen }
 import ./board { Board }
+import ./click
 import ./controls { Controls }
 import ./drag
-import ./echo
 import ./fleet { DistantNets }
 import ./flight { Farewell }
 import ./hand { Hand }
@@ -20,15 +20,16 @@ import ./viewport { Viewport }
 
 live is_flying = play.game.is_won()
 
+// The whole page hears each press. click.stet and drag.stet begin with the order of its events.
 view Page() {
   <main
     class="dark"
     on.keydown={handle_key(event)}
-    on.pointerdown={pointer.begin_press(event)}
-    on.mousedown={echo.mouse_down(event)}
+    on.pointerdown={click.press(event)}
+    on.mousedown={click.mouse_down(event)}
     on.pointerup={
       drag.end(event)
-      echo.lift(event)
+      click.lift(event)
     }
     on.pointercancel={drag.end(event)}
   >
@@ -68,7 +69,7 @@ view Stage() {
       class="craft"
       class.flying={@is_flying}
       role="presentation"
-      on.click={echo.after_click(event)}
+      on.click={click.on_stage(event)}
     >
       <Viewport><Board/></Viewport>
     </div>

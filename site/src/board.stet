@@ -3,6 +3,7 @@ import page { Window }
 import ./attention
 import ./balloon { Balloon }
 import ./circle { Circle }
+import ./click
 import ./drag
 import ./flight { Lace }
 import ./gap { Gap }
@@ -20,7 +21,7 @@ pub view Board() {
     role="presentation"
     on.pointermove={pointer.hover(event)}
     on.pointerleave={pointer.leave()}
-    on.click={pointer.click(event)}
+    on.click={click.in_net(event)}
     on.focusin={viewport.follow_focus()}
   >
     <Drawing/>
@@ -99,8 +100,8 @@ view Ring(circle: Circle, is_far: Bool = false) {
 }
 
 // This dot marks a gap, and is its button for the keyboard and for screen readers. A pointer goes
-// through it, to the board. It's still there, unpainted, under a cross. With the pencil on, a
-// sketch is the button for its gap.
+// through it, to the board, so its `on.click` is for a screen reader alone. It's still there,
+// unpainted, under a cross. With the pencil on, a sketch is the button for its gap.
 view GapButton(gap: Gap) {
   live room = disc_of(play.rim, gap.balloon())
   live penciled = penciled_on(play.sketches, gap.balloon())
@@ -142,10 +143,7 @@ view GapButton(gap: Gap) {
       @has_focus = false
       attention.aim(none)
     }
-    on.click={
-      event.stop_propagation()
-      pointer.click_gap(event, gap)
-    }
+    on.click={click.on_gap_button(event, gap)}
     on.keydown.enter.prevent={choose_by_key(event)}
     on.keydown.space.prevent={choose_by_key(event)}
   />
@@ -161,7 +159,8 @@ view Cross(dot: Disc) {
   />
 }
 
-// The keyboard's way to choose a placed balloon. A pointer goes through it, to the board.
+// This chooses a placed balloon. A pointer goes through it too, so its keys are for the keyboard,
+// and its `on.click` is for a screen reader.
 view BalloonButton(gap: Gap) {
   disc = disc_of(play.rim, gap.balloon())
 
@@ -173,10 +172,7 @@ view BalloonButton(gap: Gap) {
     role="button"
     tabindex="0"
     aria-label="Balloon {gap.number()} {whereabouts(play.rim, gap)}"
-    on.click={
-      event.stop_propagation()
-      attention.choose(gap)
-    }
+    on.click={click.on_balloon_button(event, gap)}
     on.keydown.enter.prevent={attention.choose(gap)}
     on.keydown.space.prevent={attention.choose(gap)}
   />

@@ -1,8 +1,8 @@
-// Follows the pointer while it aims at a gap or carries a balloon.
+// Where the pointer is: the gap that it aims at, and the held balloon that follows it. What a press
+// does is in click.stet and drag.stet.
 import page { Window }
 import ./attention
 import ./balloon { LooseBalloon }
-import ./echo { is_echo }
 import ./gap { Gap }
 import ./layout { Point, filled_gap_at, gap_at, net_radius, radius_of }
 import ./play
@@ -11,9 +11,6 @@ import ./play
 data Carry { center: Point, net_width: F64 }
 
 var carry: Carry? = none
-
-// Where in the net the latest press began. By the time of its click, the frame may have zoomed.
-var pressed: Point? = none
 
 // The net is measured each time, since it can be zoomed.
 fn net_box() -> page.Rect? { page.rect("#net .air") }
@@ -34,7 +31,7 @@ fn is_over(selector: Str, position: Point) -> Bool {
 }
 
 // A zoomed net reaches behind the panels and the buttons, but only what shows can be pointed at.
-fn in_net(position: Point) -> Point? {
+pub fn point_in_net(position: Point) -> Point? {
   if not is_over(".zoomable-frame", position) { return none }
   if is_over(".zoomable-buttons", position) or is_over("#pencil-case", position) { return none }
 
@@ -46,7 +43,7 @@ fn in_net(position: Point) -> Point? {
   }
 }
 
-fn playable_gap_at(point: Point) -> Gap? {
+pub fn playable_gap_at(point: Point) -> Gap? {
   if play.game.is_won() { return none }
 
   // The pencil can also write over a sketch.
@@ -57,11 +54,11 @@ fn playable_gap_at(point: Point) -> Gap? {
   gap_at(play.playable_net, point)
 }
 
-fn gap_under(position: Point) -> Gap? { playable_gap_at(try in_net(position)) }
+fn gap_under(position: Point) -> Gap? { playable_gap_at(try point_in_net(position)) }
 
 pub fn gap_under_balloon() -> Gap? { gap_under(try @carry?.center) }
 
-fn position_of(event: PointerEvent) -> Point { Point { x: event.client_x, y: event.client_y } }
+pub fn position_of(event: PointerEvent) -> Point { Point { x: event.client_x, y: event.client_y } }
 
 pub fn move_to(position: Point) {
   @carry = net_box().map(box => Carry { center: position, net_width: box.width })
@@ -75,31 +72,6 @@ pub fn hover(event: PointerEvent) {
 pub fn leave() {
   @carry = none
   attention.aim(none)
-}
-
-pub fn begin_press(event: PointerEvent) {
-  @pressed = in_net(position_of(event))
-  echo.press()
-}
-
-pub fn click(event: PointerEvent) {
-  point = @pressed else return
-  filled = filled_gap_at(play.game.net, point)
-
-  // The edge of a balloon counts as part of the gap beside it, but only for a drop.
-  if playable_gap_at(point) is some(gap) and (filled is none or play.held is not none) {
-    click_gap(event, gap)
-  } else if not is_echo(event) {
-    attention.choose(filled)
-  }
-}
-
-pub fn click_gap(event: PointerEvent, gap: Gap) {
-  if play.held is not none {
-    echo.drop_in(gap, event)
-  } else if not is_echo(event) {
-    attention.choose(gap)
-  }
 }
 
 // The held balloon is shown at its true size, so that it can be judged by eye. The pencil only
