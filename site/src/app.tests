@@ -1,8 +1,8 @@
 import test_tabs { BrowserTab, css, open_tab, wait }
 import ./helpers {
   center_of, choose_level, click_at, fill_first_net, lower_half, middle, open_muted, open_pencil,
-  open_short_phone, place, place_between, placed, play_solution, sketched, slot, tap_at, text_of,
-  try_in, upper_left, zoom_in,
+  open_phone, place, place_between, placed, play_solution, short_phone, sketched, slot, tap_at,
+  text_of, try_in, upper_left, zoom_in,
 }
 import ./levels { Level }
 
@@ -236,7 +236,7 @@ fn expect_all_in_view(tab: BrowserTab) {
 }
 
 test "a short phone shows High Noon's rim, sum, twenty numbers and verdict together" {
-  tab = open_short_phone(:high_noon)
+  tab = open_phone(:high_noon, short_phone)
   place(tab, 188, (-200.0, -300.0))
   expect text_of(tab, "#news")
     == "188 is too small for the gap between the net, 12 and 17. It needs a lower number."
@@ -248,7 +248,7 @@ test "a short phone shows High Noon's rim, sum, twenty numbers and verdict toget
 test "on a short phone, every net is large and in view with its hand, which keeps its places" {
   set_time_limit(120s)
   level = Level.all[each(0..Level.all.size)]
-  tab = open_short_phone(level)
+  tab = open_phone(level, short_phone)
   expect_all_in_view(tab)
   slots = tab.bounding_boxes(css(".slot"))
   game = level.game(0)
@@ -263,7 +263,7 @@ test "on a short phone, every net is large and in view with its hand, which keep
 
 test "a short phone shows the pencil too, and a double tap makes one sketch" {
   set_time_limit(120s)
-  tab = open_short_phone(:high_noon)
+  tab = open_phone(:high_noon, short_phone)
   point = each((-200.0, -300.0), center_of(:high_noon, Level.high_noon.net().first_gaps[0]))
   before = tab.bounding_box(css("#net .air"))
   tab.tap("Pencil")

@@ -16,14 +16,8 @@ fn drop_in_home_of(tab: BrowserTab, fitting: Int, number: Int) {
   click_home_of(tab, fitting)
 }
 
-fn open_laptop() -> BrowserTab {
-  tab = open_muted(:crossroads)
-  tab.resize(1366, 768)
-  tab
-}
-
 test "turning the pencil off and on forgets the chosen sketch, but its sum still shows" {
-  tab = open_laptop()
+  tab = open_muted(:crossroads, size: (1366, 768))
   tab.click("Pencil")
   for number in [44, 53] { drop_in_home_of(tab, number, number) }
   click_home_of(tab, 44)
@@ -36,7 +30,7 @@ test "turning the pencil off and on forgets the chosen sketch, but its sum still
 }
 
 test "a chosen balloon outlasts the pencil, but not a click on one of the first three" {
-  tab = open_laptop()
+  tab = open_muted(:crossroads, size: (1366, 768))
   for number in [44, 53] { drop_in_home_of(tab, number, number) }
   click_home_of(tab, 44)
   expect tab.is_visible("Take back 44")
@@ -50,7 +44,7 @@ test "a chosen balloon outlasts the pencil, but not a click on one of the first 
 }
 
 test "Inflate leaves the sum of the last gap that it tried" {
-  tab = open_laptop()
+  tab = open_muted(:crossroads, size: (1366, 768))
   tab.click("Pencil")
   for (fitting, number) in [(44, 44), (53, 92), (77, 77)] { drop_in_home_of(tab, fitting, number) }
   tab.click("Inflate")

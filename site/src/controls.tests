@@ -1,7 +1,7 @@
 import test_tabs { BrowserTab, css, open_tab, role }
 import ./helpers {
-  choose_level, click_at, fill_first_net, lower_half, lower_left, middle, open_muted, place,
-  place_between, placed, play_solution, sky, slot, text_of, try_in, upper_left,
+  choose_level, click_at, lower_half, lower_left, middle, open_muted, place, place_between, placed,
+  play_solution, sky, slot, text_of, try_in, upper_left,
 }
 import ./layout { disc_of }
 import ./levels { Level }

@@ -1,7 +1,7 @@
 import test_tabs { BrowserTab, css, open_tab }
 import ./helpers {
-  center_of, choose_level, gap_between, open_muted, open_pencil, place, place_between, place_each,
-  play_solution, sketch_between, slot, text_of, try_in, working,
+  center_of, gap_between, open_muted, open_pencil, place, place_between, place_each, play_solution,
+  sketch_between, slot, text_of, try_in, working,
 }
 import ./layout { disc_of }
 import ./levels { Level }

@@ -88,9 +88,7 @@ test "moves that are shared between two tabs come to the same game as in one" {
   set_time_limit(120s)
   turns = [(true, Move.all[each(0..Move.all.size)]), (false, Move.all[each(0..Move.all.size)])]
   (first, second) = (open_muted(:skylark), open_tab("/"))
-  alone = open_tab("/", browser: "another")
-  alone.click("Turn sound off")
-  choose_level(alone, :skylark)
+  alone = open_muted(:skylark, browser: "another")
 
   // Before each move, the other tab places a balloon that the move could lose.
   for (is_first, move) in turns {

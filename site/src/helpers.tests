@@ -1,5 +1,5 @@
 // Steps and questions that the page tests share.
-import test_tabs { BrowserTab, css, open_blank_tab, open_tab, wait }
+import test_tabs { BrowserTab, css, open_blank_tab, wait }
 import ./circle { Circle }
 import ./gap { Gap }
 import ./layout { disc_of }
@@ -17,6 +17,9 @@ pub const middle = (0.0, -133.0)
 // This is outside every net.
 pub const sky = (480.0, -480.0)
 
+pub const short_phone = (360, 640)
+pub const tall_phone = (390, 844)
+
 // This is under the sum of a gap that isn't crossed out.
 pub const usual_note =
   "Solid rings mark the gap's three sides. The dashed ring is the other circle that they all touch."
@@ -26,26 +29,34 @@ pub fn choose_level(tab: BrowserTab, level: Level) {
   tab.click(css("dialog [aria-label^='{level.title},']"))
 }
 
-// Without sound, a test can run in the simulated browser, which is much quicker.
-pub fn open_muted(level: Level) -> BrowserTab {
-  tab = open_tab("/")
-  tab.click("Turn sound off")
-  choose_level(tab, level)
-  tab
-}
-
-pub fn open_touch_screen() -> BrowserTab {
-  tab = open_blank_tab()
-  tab.add_touch_screen()
+pub fn open_page(has_touch: Bool = false, browser: Str = "tab") -> BrowserTab {
+  tab = open_blank_tab(browser: browser)
+  if has_touch { tab.add_touch_screen() }
   tab.visit("/")
   tab
 }
 
-pub fn open_short_phone(level: Level) -> BrowserTab {
-  tab = open_touch_screen()
-  tab.resize(360, 640)
+// Without sound, a test can run in the simulated browser, which is much quicker.
+pub fn open_muted(
+  level: Level,
+  size: (Int, Int)? = none,
+  has_touch: Bool = false,
+  browser: Str = "tab",
+) -> BrowserTab {
+  tab = open_page(has_touch: has_touch, browser: browser)
+  if size is some((width, height)) { tab.resize(width, height) }
   tab.click("Turn sound off")
   choose_level(tab, level)
+  tab
+}
+
+pub fn open_phone(level: Level, size: (Int, Int)) -> BrowserTab {
+  open_muted(level, size: size, has_touch: true)
+}
+
+pub fn open_pencil(level: Level) -> BrowserTab {
+  tab = open_muted(level)
+  tab.click("Pencil")
   tab
 }
 
@@ -77,6 +88,21 @@ pub fn tap_at(tab: BrowserTab, point: (F64, F64)) {
   tab.finger_up()
 }
 
+// Presses a balloon in the hand, and stays down.
+pub fn grab(tab: BrowserTab, number: Int, is_finger: Bool = false) {
+  if is_finger { return tab.finger_down(slot(number), 25.0, 25.0) }
+  tab.hover(slot(number))
+  tab.pointer_down()
+}
+
+// Brings a balloon over a point of the net. A finger carries it 56 pixels above itself.
+pub fn drag_over(tab: BrowserTab, number: Int, point: (F64, F64), is_finger: Bool = false) {
+  grab(tab, number, is_finger: is_finger)
+  if not is_finger { return hover_at(tab, point) }
+  clearance = 56.0 * 1000.0 / tab.bounding_box(css("#net .air")).width
+  tab.finger_move(css("#net"), point.0, point.1 + clearance)
+}
+
 pub fn place(tab: BrowserTab, number: Int, point: (F64, F64)) {
   tab.click(slot(number))
   click_at(tab, point)
@@ -91,12 +117,6 @@ pub fn fill_first_net(tab: BrowserTab) {
 pub fn place_between(tab: BrowserTab, number: Int, sides: Str) {
   tab.press_in(slot(number), "enter")
   tab.press_in(gap_between(sides), "enter")
-}
-
-pub fn open_pencil(level: Level) -> BrowserTab {
-  tab = open_muted(level)
-  tab.click("Pencil")
-  tab
 }
 
 // Each move is a number and its gap's sides.

@@ -1,6 +1,7 @@
 import test_tabs { BrowserTab, css, open_blank_tab, open_tab, wait }
 import ./helpers {
-  choose_level, open_muted, open_short_phone, place_between, placed, play_solution, slot, text_of,
+  choose_level, open_muted, open_phone, place_between, placed, play_solution, short_phone, slot,
+  text_of,
 }
 
 test "a reload keeps the net, the hand and any star that was lost" with test_tabs {
@@ -188,7 +189,7 @@ test "the notice is in view in any window, wherever the page is scrolled" with t
 }
 
 test "Dismiss removes the notice that a save failed, on a short phone" with test_tabs {
-  tab = open_short_phone(:high_noon)
+  tab = open_phone(:high_noon, short_phone)
   tab.set_storage_full(true)
   place_between(tab, 24, "the net, 12 and 17")
   failure = "Your changes couldn't be saved on this device."

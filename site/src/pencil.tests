@@ -1,6 +1,6 @@
 import test_tabs { BrowserTab, css, open_tab }
 import ./helpers {
-  center_of, choose_level, click_at, gap_between, place, is_pencil_on, open_muted, open_pencil,
+  center_of, choose_level, click_at, gap_between, is_pencil_on, open_muted, open_pencil, place,
   place_between, place_each, placed, play_solution, sketch_between, sketched, slot, text_of, try_in,
   usual_note, working,
 }

@@ -1,19 +1,14 @@
 import test_tabs { BoundingBox, BrowserTab, css, open_tab, wait }
 import ./helpers {
-  center_of, choose_level, open_pencil, sketched, double_click_at, fill_first_net, lower_half,
-  lower_left, lower_right, middle, open_muted, open_touch_screen, place, placed, slot, tap_at,
-  first_home_of, gap_between, play_solution, text_of, upper_left, upper_right, zoom_in,
+  center_of, choose_level, double_click_at, drag_over, fill_first_net, first_home_of, gap_between,
+  grab, lower_half, lower_left, lower_right, middle, open_muted, open_page, open_pencil, open_phone,
+  place, placed, play_solution, sketched, slot, tall_phone, tap_at, text_of, upper_left,
+  upper_right, zoom_in,
 }
 import ./layout { disc_of }
 import ./levels { Level }
 
 with test_tabs
-
-fn drag_over(tab: BrowserTab, number: Int, point: (F64, F64)) {
-  tab.hover(slot(number))
-  tab.pointer_down()
-  tab.point_at(css("#net"), point.0, point.1)
-}
 
 test "a dragged balloon has its true size, and lands where it's let go" {
   tab = open_tab("/")
@@ -51,8 +46,8 @@ test "a drop finds its gap in a net that's zoomed in" {
 }
 
 test "a finger can drag a balloon, and a second finger takes over from the first" {
-  tab = open_touch_screen()
-  tab.finger_down(slot(6), 25.0, 25.0)
+  tab = open_page(has_touch: true)
+  grab(tab, 6, is_finger: true)
   tab.finger_move(css("#net"), -250.0, -250.0)
   tab.finger_down(slot(3), 25.0, 25.0, finger: 2)
   tab.finger_move(css("#net"), 0.0, 430.0, finger: 2)
@@ -75,10 +70,9 @@ test "panning the net doesn't drop the balloon that's held" {
 }
 
 test "a finger can tap a balloon, and then a gap" {
-  tab = open_touch_screen()
+  tab = open_page(has_touch: true)
   tab.tap(slot(3))
-  tab.finger_down(css("#net"), 150.0, 380.0)
-  tab.finger_up()
+  tap_at(tab, (150.0, 380.0))
   expect placed(tab) == "2 2 3 3"
 }
 
@@ -101,8 +95,7 @@ test "a balloon that's let go over the hand isn't dropped in a zoomed net behind
   tab = open_tab("/")
   tab.resize(390, 800)
   zoom_in(tab, 2)
-  tab.hover(slot(6))
-  tab.pointer_down()
+  grab(tab, 6)
   tab.point_at(slot(6), 5.0, 5.0)
   tab.pointer_up()
   expect text_of(tab, "#news").starts_with("Pick a balloon")
@@ -116,8 +109,7 @@ test "at any zoom, a dragged balloon is only aimed at a part of the net that sho
   frame = tab.bounding_box("View of the net")
   for _ in 0..2 {
     zoom_in(tab, 1)
-    tab.hover(slot(6))
-    tab.pointer_down()
+    grab(tab, 6)
     var aims = 0
     for x in 10..width by width / 6 {
       for y in 10..height by height / 6 {
@@ -171,7 +163,7 @@ test "a double click or a double tap that drops a balloon doesn't zoom" {
     ),
   )
   is_finger = each(false, true)
-  tab = if is_finger { open_touch_screen() } else { open_tab("/") }
+  tab = open_page(has_touch: is_finger)
   before = tab.bounding_box(css("#net .air"))
   tab.click(slot(number))
   if is_finger {
@@ -221,9 +213,7 @@ table Drop       | moves: Int | number: Int | point: (F64, F64) | zooms: Int {
 }
 
 fn ready_for(drop: Drop, browser: Str, width: Int, height: Int) -> BrowserTab {
-  tab = open_tab("/", browser: browser)
-  tab.resize(width, height)
-  tab.click("Turn sound off")
+  tab = open_muted(:first_light, size: (width, height), browser: browser)
   moves = [(3, lower_half), (6, upper_left), (6, upper_right), (6, lower_left)]
   for (number, point) in moves[..drop.moves] { place(tab, number, point) }
   zoom_in(tab, drop.zooms)
@@ -335,23 +325,13 @@ test "at any zoom, a double click on a balloon only zooms, though another is hel
 test "a mouse or a finger can drag a number into a gap, into one that it opens, and onto it" {
   set_time_limit(120s)
   is_finger = each(false, true)
-  tab = if is_finger { open_touch_screen() } else { open_tab("/") }
+  tab = open_page(has_touch: is_finger)
   choose_level(tab, :crossroads)
   tab.click("Pencil")
   first = Level.crossroads.net().first_gaps[0]
-
-  // A finger carries its balloon 56 pixels above itself.
-  lift = 56.0 * 1000.0 / tab.bounding_box(css("#net .air")).width
   for (number, gap) in [(53, first), (77, first.openings()[0]), (92, first)] {
-    (x, y) = center_of(:crossroads, gap)
-    if is_finger {
-      tab.finger_down(slot(number), 25.0, 25.0)
-      tab.finger_move(css("#net"), x, y + lift)
-      tab.finger_up()
-    } else {
-      drag_over(tab, number, (x, y))
-      tab.pointer_up()
-    }
+    drag_over(tab, number, center_of(:crossroads, gap), is_finger: is_finger)
+    if is_finger { tab.finger_up() } else { tab.pointer_up() }
   }
 
   expect sketched(tab) == "92 77" and placed(tab) == "21 29 32"
@@ -377,8 +357,7 @@ test "a dragged number doesn't land behind the pencil's buttons" {
   zoom_in(tab, 1)
   tools = tab.bounding_box(css("#pencil-case"))
   for (y, numbers) in [(tools.y + 2.0, ""), (tools.y - 2.0, "44")] {
-    tab.hover(slot(44))
-    tab.pointer_down()
+    grab(tab, 44)
     tab.point_at(css("main"), tools.x + 60.0, y)
     tab.pointer_up()
     expect sketched(tab) == numbers
@@ -402,12 +381,8 @@ test "a screen reader's clicks, which no press comes before, drop and choose bal
 
 test "a drag that the browser cancels drops nothing, and costs no star" {
   set_time_limit(120s)
-  tab = open_touch_screen()
-  tab.resize(390, 844)
-  choose_level(tab, :crossroads)
-  (x, y) = first_home_of(:crossroads, 44)
-  tab.finger_down(slot(53), 25.0, 25.0)
-  tab.finger_move(css("#net"), x, y + 56.0 * 1000.0 / tab.bounding_box(css("#net .air")).width)
+  tab = open_phone(:crossroads, tall_phone)
+  drag_over(tab, 53, first_home_of(:crossroads, 44), is_finger: true)
   traces = css("#carried, #hand [aria-pressed=true], .lit, .misfit")
   expect tab.count(traces) == 3
   tab.cancel_touch()

@@ -1,8 +1,8 @@
 // When the held balloon is shown in a gap, at its true size.
 import test_tabs { BrowserTab, css, open_tab, wait }
 import ./helpers {
-  center_of, choose_level, click_at, gap_between, open_muted, open_touch_screen, play_solution,
-  slot, tap_at, text_of,
+  center_of, click_at, drag_over, gap_between, open_muted, open_phone, play_solution, slot,
+  tall_phone, tap_at, text_of,
 }
 import ./levels { Level }
 
@@ -14,21 +14,6 @@ fn middle_of(number: Int) -> (F64, F64) {
   center_of(:crossroads, gaps.first_where(gap => gap.number() == number) else panic("no such gap"))
 }
 
-fn open_phone() -> BrowserTab {
-  tab = open_touch_screen()
-  tab.resize(390, 844)
-  tab.click("Turn sound off")
-  choose_level(tab, :crossroads)
-  tab
-}
-
-// A finger carries its balloon 56 pixels above itself.
-fn drag_44_home(tab: BrowserTab) {
-  (x, y) = middle_of(44)
-  tab.finger_down(slot(44), 25.0, 25.0)
-  tab.finger_move(css("#net"), x, y + 56.0 * 1000.0 / tab.bounding_box(css("#net .air")).width)
-}
-
 fn tab_to_53(tab: BrowserTab) {
   tab.focus("View of the net")
   for _ in 0..2 { tab.press("tab") }
@@ -36,9 +21,9 @@ fn tab_to_53(tab: BrowserTab) {
 }
 
 test "after a tap on a dot, a dragged balloon shows only above the finger" {
-  tab = open_phone()
+  tab = open_phone(:crossroads, tall_phone)
   tap_at(tab, middle_of(53))
-  drag_44_home(tab)
+  drag_over(tab, 44, middle_of(44), is_finger: true)
   expect text_of(tab, "#carried text, #net .offered text") == "44"
   expect tab.count(css("#carried")) == 1 and tab.is_visible(gap_between("the net, 21 and 32"))
   tab.finger_up()
@@ -69,12 +54,8 @@ fn hold_44(tab: BrowserTab, way: Holding) {
     :hinted => tab.press("h")
     :tapped => tab.tap(slot(44))
     :clicked => tab.click(slot(44))
-    :dragged_by_finger => drag_44_home(tab)
-    :dragged_by_mouse => {
-      tab.hover(slot(44))
-      tab.pointer_down()
-      tab.point_at(css("#net"), 0.0, 0.0)
-    }
+    :dragged_by_finger => drag_over(tab, 44, middle_of(44), is_finger: true)
+    :dragged_by_mouse => drag_over(tab, 44, (0.0, 0.0))
   }
 
   expect tab.attribute(slot(44), "aria-pressed") == "true"
@@ -83,7 +64,7 @@ fn hold_44(tab: BrowserTab, way: Holding) {
 test "a balloon is previewed just when the keyboard is at a gap, and nothing is being dragged" {
   set_time_limit(120s)
   reaching = Reaching.all[each(0..Reaching.all.size)]
-  tab = open_phone()
+  tab = open_phone(:crossroads, tall_phone)
   tab.set_frame_rate(4)
   for holding in Holding.all {
     // Without this pause, the next tap would make a double one with the last, and zoom.
@@ -110,8 +91,8 @@ type Ending = dropped | canceled | escaped | dropped_by_key | net_flown_elsewher
 test "the preview comes back however a drag ends" {
   set_time_limit(120s)
   ending = Ending.all[each(0..Ending.all.size)]
-  tab = open_phone()
-  drag_44_home(tab)
+  tab = open_phone(:crossroads, tall_phone)
+  drag_over(tab, 44, middle_of(44), is_finger: true)
   match ending {
     :dropped | :canceled => {}
     :escaped => tab.press("escape")

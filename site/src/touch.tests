@@ -1,10 +1,10 @@
 // A finger chooses what a mouse would, though a browser moves a tap onto any button that's near it.
 import random
-import test_tabs { BoundingBox, BrowserTab, css, open_tab, wait }
+import test_tabs { BoundingBox, BrowserTab, css, wait }
 import ./game { Game }
 import ./helpers {
-  center_of, choose_level, open_short_phone, place_each, placed, sketched, slot, tap_at, text_of,
-  try_in,
+  center_of, open_muted, open_phone, place_each, placed, short_phone, sketched, slot, tap_at,
+  text_of, try_in,
 }
 import ./layout { outline_of }
 import ./levels { Level }
@@ -30,7 +30,7 @@ fn tap_once(tab: BrowserTab, point: (F64, F64)) {
 
 test "a tap on a small balloon chooses it, and drops nothing in the gaps beside it" {
   set_time_limit(120s)
-  tab = open_short_phone(:high_noon)
+  tab = open_phone(:high_noon, short_phone)
   place_three(tab)
   saved = tab.stored(:local, "logbook")
   tab.tap(slot(41))
@@ -54,7 +54,7 @@ test "a tap on a small balloon chooses it, and drops nothing in the gaps beside 
 
 test "a tap on a small sketch chooses it, or writes over it" {
   set_time_limit(120s)
-  tab = open_short_phone(:high_noon)
+  tab = open_phone(:high_noon, short_phone)
   tab.tap("Pencil")
   place_three(tab)
   tap_once(tab, middle_of(113))
@@ -79,7 +79,7 @@ fn play_moves(tab: BrowserTab, level: Level, count: Int) -> Game {
 test "in a net that's nearly full, a tap on any balloon, dot or cross chooses just that one" {
   set_time_limit(120s)
   level = Level.all[each(0..Level.all.size)]
-  tab = open_short_phone(level)
+  tab = open_phone(level, short_phone)
   tab.set_reduced_motion(true)
   tab.set_frame_rate(4)
   net = play_moves(tab, level, level.size - 1).net
@@ -100,12 +100,9 @@ test "in a net that's nearly full, a tap on any balloon, dot or cross chooses ju
 
 // High Noon with ten balloons placed, and five more sketched.
 fn open_crowded(browser: Str, has_pencil: Bool) -> BrowserTab {
-  tab = open_tab("/", browser: browser)
-  tab.resize(360, 640)
+  tab = open_muted(:high_noon, size: short_phone, browser: browser)
   tab.set_reduced_motion(true)
   tab.set_frame_rate(4)
-  tab.click("Turn sound off")
-  choose_level(tab, :high_noon)
   solution = play_moves(tab, :high_noon, 10).solution
   tab.click("Pencil")
   for gap in solution.filled[10..15] { try_in(tab, gap.number(), solution.rim, gap) }

@@ -1,5 +1,5 @@
 import test_tabs { BoundingBox, css, wait }
-import ./helpers { open_muted, slot, text_of, zoom_in }
+import ./helpers { grab, open_muted, text_of, zoom_in }
 
 with test_tabs
 
@@ -35,8 +35,7 @@ test "a dragged balloon lands just inside the rope, but not on it or behind a zo
   (frame, button) = (tab.bounding_box("View of the net"), tab.bounding_box("Zoom in"))
   spots = [(frame.x - 2.0, false), (button.x + button.width / 2.0, false), (frame.x + 2.0, true)]
   for (x, lands) in spots {
-    tab.hover(slot(3))
-    tab.pointer_down()
+    grab(tab, 3)
     tab.point_at(css("main"), x, button.y + button.height / 2.0)
     tab.pointer_up()
     expect text_of(tab, "#news").starts_with("3 fits") == lands
