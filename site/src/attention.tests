@@ -1,13 +1,14 @@
 import test_tabs { BrowserTab, css }
-import ./helpers { click_at, first_home_of, is_pencil_on, open_muted, slot, text_of, working }
-import ./layout { disc_of }
+import ./helpers {
+  center_of_balloon, click_at, home_of, is_pencil_on, open_muted, slot, text_of, working,
+}
 import ./levels { Level }
 
 with test_tabs
 
 // These use a mouse in Crossroads, and then move it off the net, where it would aim at a gap.
 fn click_home_of(tab: BrowserTab, fitting: Int) {
-  click_at(tab, first_home_of(:crossroads, fitting))
+  click_at(tab, home_of(:crossroads, fitting))
   tab.hover(css("h1"))
 }
 
@@ -36,9 +37,7 @@ test "a chosen balloon outlasts the pencil, but not a click on one of the first 
   expect tab.is_visible("Take back 44")
   for _ in 0..2 { tab.press("p") }
   expect tab.is_visible("Take back 44") and working(tab) != ""
-  net = Level.crossroads.net()
-  the_21 = disc_of(net.rim, net.first_balloons[0]).center
-  click_at(tab, (the_21.x, the_21.y))
+  click_at(tab, center_of_balloon(:crossroads, Level.crossroads.net().first_balloons[0]))
   tab.hover(css("h1"))
   expect tab.is_visible("Take back 53") and working(tab) == ""
 }

@@ -1,5 +1,7 @@
 import test_tabs { css, open_tab, wait }
-import ./helpers { choose_level, click_at, lower_half, middle, open_muted, place, slot, text_of }
+import ./helpers {
+  choose_level, click_at, gap_between, lower_half, middle, open_muted, place, slot, text_of,
+}
 import ./levels { Level }
 
 with test_tabs
@@ -22,7 +24,7 @@ test "the lit gap below the two 2s covers the lower half of the net" {
 test "the middle gap's dashed ring is the net itself" {
   tab = open_tab("/")
   choose_level(tab, :dewfall)
-  tab.focus(css("[aria-label^='Gap between 3, 6 and 7']"))
+  tab.focus(gap_between("3, 6 and 7"))
   expect tab.attribute(css(".ring.far circle:last-child"), "r") == "505.5"
 }
 

@@ -1,9 +1,9 @@
 import test_tabs { BrowserTab, css, open_tab, role }
 import ./helpers {
-  choose_level, click_at, lower_half, lower_left, middle, open_muted, place, place_between, placed,
-  play_solution, sky, slot, text_of, try_in, upper_left,
+  center_of, center_of_balloon, choose_level, click_at, gap_between, lower_half, lower_left, middle,
+  open_muted, place, place_between, placed, placed_balloon, play_moves, play_solution, sky, slot,
+  text_of, upper_left,
 }
-import ./layout { disc_of }
 import ./levels { Level }
 import ./words { whereabouts }
 
@@ -111,18 +111,16 @@ test "the keyboard goes to the hinted one of two gaps that take the same number"
   tab.click("Take back 77")
   tab.click("Hint")
   tab.press_in(slot(77), "enter")
-  expect tab.is_focused(css("[aria-label^='Gap between the net, 21 and 44']"))
+  expect tab.is_focused(gap_between("the net, 21 and 44"))
 }
 
 test "even the smallest balloon can be clicked, and a take-back counts all that come with it" {
   set_time_limit(120s)
   tab = open_muted(:cirrus)
-  solution = Level.cirrus.game(0).solution
-  for gap in solution.filled[..7] { try_in(tab, gap.number(), solution.rim, gap) }
+  filled = play_moves(tab, :cirrus, 7).net.filled
   expect placed(tab) == "38 47 62 111 266 503 138 311 566 194"
-  for gap in [solution.filled[5], solution.filled[0]] {
-    center = disc_of(solution.rim, gap.balloon()).center
-    click_at(tab, (center.x, center.y))
+  for gap in [filled[5], filled[0]] {
+    click_at(tab, center_of(:cirrus, gap))
     tab.click("Take back {gap.number()}")
   }
 
@@ -141,7 +139,7 @@ test "a dead end is still announced after a reload, and when a balloon is picked
 
 test "the keyboard can take back an earlier balloon, and leave the later ones" {
   tab = take_wrong_turn()
-  earlier = css("#net [aria-label^='Balloon 77 between']")
+  earlier = placed_balloon(77)
   expect tab.count(earlier) == 1
   tab.press_in(earlier, "enter")
   tab.press("ctrl+z")
@@ -152,16 +150,14 @@ test "choosing any balloon by key does what clicking it does, in a flying net to
   set_time_limit(120s)
   (level, moves, key) = each((Level.crossroads, 5, "enter"), (Level.first_light, 5, "space"))
   tab = open_muted(level)
-  solution = level.game(0).solution
-  for gap in solution.filled[..moves] { try_in(tab, gap.number(), solution.rim, gap) }
-  for gap in solution.filled[..moves] {
-    center = disc_of(solution.rim, gap.balloon()).center
-    click_at(tab, (center.x, center.y))
+  net = play_moves(tab, level, moves).net
+  for gap in net.filled {
+    click_at(tab, center_of(level, gap))
     clicked = text_of(tab, "#notebook, .tray")
     click_at(tab, sky)
     expect text_of(tab, "#notebook, .tray") != clicked
 
-    name = "Balloon {gap.number()} {whereabouts(solution.rim, gap)}"
+    name = "Balloon {gap.number()} {whereabouts(net.rim, gap)}"
     expect tab.count(role(:button, name)) == 1
     tab.press_in(name, key)
     expect text_of(tab, "#notebook, .tray") == clicked
@@ -171,7 +167,7 @@ test "choosing any balloon by key does what clicking it does, in a flying net to
 test "Take back still follows a hint after a look at a gap" {
   tab = take_wrong_turn()
   tab.click("Hint")
-  tab.press_in(css("[aria-label^='Gap between 21, 29 and 32']"), "enter")
+  tab.press_in(gap_between("21, 29 and 32"), "enter")
   tab.press("ctrl+z")
   expect placed(tab) == "21 29 32 44 53 92"
 }
@@ -181,14 +177,12 @@ test "Take back names a hint's balloon, until the player chooses another" {
   tab = take_wrong_turn()
   tab.click("Hint")
   net = Level.crossroads.net()
-  centers = (net.first_balloons + [net.first_gaps[3].balloon()]).map(
-    circle => disc_of(net.rim, circle).center
-  )
-  for point in centers.map(center => (center.x, center.y)) + [sky] {
+  centers = net.first_balloons.map(balloon => center_of_balloon(:crossroads, balloon))
+  for point in centers + [center_of(:crossroads, net.first_gaps[3]), sky] {
     click_at(tab, point)
     expect tab.count(css(".beacon")) == 1 and tab.is_visible("Take back 77")
   }
 
-  tab.press_in(css("#net [aria-label^='Balloon 44 between']"), "enter")
+  tab.press_in(placed_balloon(44), "enter")
   expect tab.is_visible("Take back 44")
 }

@@ -1,58 +1,67 @@
 import test_tabs { BrowserTab, css, open_tab }
 import ./helpers {
-  center_of, gap_between, open_muted, open_pencil, place, place_between, place_each, play_solution,
-  sketch_between, slot, text_of, try_in, working,
+  center_of, gap_between, open_muted, open_pencil, place, place_between, place_each, play_moves,
+  play_solution, sketch_between, slot, text_of, working,
 }
 import ./layout { disc_of }
 import ./levels { Level }
 
 with test_tabs
 
-// Every gap's mark and name. A gap is given by its sides, as in "net/21/29".
+// Every gap's mark and name.
 fn expect_marks(tab: BrowserTab, dots: [Str], crosses: [Str]) {
   expect tab.count(css(".gap")) == dots.size + crosses.size
   expect tab.count(css(".cross")) == crosses.size
   for sides in dots {
-    expect tab.count(css("{named(sides)}[aria-label$=' from the top']:not(.crossed)")) == 1
+    expect tab.count(gap_between(sides, more: "[aria-label$=' from the top']:not(.crossed)")) == 1
   }
 
   for sides in crosses {
     ending = " from the top, too small for your hand"
-    expect tab.count(css("{named(sides)}[aria-label$='{ending}'].crossed + .cross")) == 1
+    expect tab.count(gap_between(sides, more: "[aria-label$='{ending}'].crossed + .cross")) == 1
   }
 }
 
-fn named(sides: Str) -> Text {
-  parts = sides.replace("net", "the net").split('/').list().map(part => "{part}")
-  ".gap[aria-label^='Gap between {parts[0]}, {parts[1]} and {parts[2]},']"
-}
-
 fn expect_fresh_crossroads(tab: BrowserTab) {
-  expect_marks(tab, ["net/21/29", "net/21/32", "net/29/32"], ["21/29/32"])
+  expect_marks(
+    tab,
+    ["the net, 21 and 29", "the net, 21 and 32", "the net, 29 and 32"],
+    ["21, 29 and 32"],
+  )
 }
 
-fn place_three(tab: BrowserTab) {
+fn place_44_77_and_53(tab: BrowserTab) {
   place_each(tab, [
     (44, "the net, 21 and 29"), (77, "the net, 21 and 44"), (53, "the net, 21 and 32"),
   ])
 }
 
-// The sum of net/21/77 is just 128, and that of net/32/53 is 125.
+// The sum between the net, 21 and 77 is just 128, and that between the net, 32 and 53 is 125.
 fn expect_three_placed(tab: BrowserTab) {
   expect_marks(
     tab,
-    ["net/29/32", "net/29/44", "net/21/53", "net/21/77", "net/32/53"],
-    ["21/29/32", "21/29/44", "21/44/77", "net/44/77", "21/32/53"],
+    [
+      "the net, 29 and 32", "the net, 29 and 44", "the net, 21 and 53", "the net, 21 and 77",
+      "the net, 32 and 53",
+    ],
+    ["21, 29 and 32", "21, 29 and 44", "21, 44 and 77", "the net, 44 and 77", "21, 32 and 53"],
   )
 }
 
 fn expect_four_placed(tab: BrowserTab) {
   expect_marks(
     tab,
-    ["net/29/32", "net/29/44", "net/21/53"],
+    ["the net, 29 and 32", "the net, 29 and 44", "the net, 21 and 53"],
     [
-      "21/29/32", "21/29/44", "21/44/77", "net/44/77", "21/32/53", "net/32/53", "net/21/128",
-      "net/77/128", "21/77/128",
+      "21, 29 and 32",
+      "21, 29 and 44",
+      "21, 44 and 77",
+      "the net, 44 and 77",
+      "21, 32 and 53",
+      "the net, 32 and 53",
+      "the net, 21 and 128",
+      "the net, 77 and 128",
+      "21, 77 and 128",
     ],
   )
 }
@@ -60,7 +69,7 @@ fn expect_four_placed(tab: BrowserTab) {
 test "the crosses follow the highest number left, through drops, a reload and a take-back" {
   tab = open_muted(:crossroads)
   expect_fresh_crossroads(tab)
-  place_three(tab)
+  place_44_77_and_53(tab)
   expect_three_placed(tab)
   place_between(tab, 128, "the net, 21 and 77")
   expect_four_placed(tab)
@@ -72,7 +81,7 @@ test "the crosses follow the highest number left, through drops, a reload and a 
 
 test "the crosses follow a move in another tab" {
   tab = open_muted(:crossroads)
-  place_three(open_tab("/"))
+  place_44_77_and_53(open_tab("/"))
   expect_three_placed(tab)
 }
 
@@ -98,7 +107,11 @@ test "a crossed-out gap takes a drop, by Tab or by pointer, and it's a misfit li
 test "a sketch's gaps are crossed out too, at no cost" {
   tab = open_pencil(:crossroads)
   place_between(tab, 44, "the net, 21 and 29")
-  expect_marks(tab, ["net/21/32", "net/29/32", "net/21/44", "net/29/44"], ["21/29/32", "21/29/44"])
+  expect_marks(
+    tab,
+    ["the net, 21 and 32", "the net, 29 and 32", "the net, 21 and 44", "the net, 29 and 44"],
+    ["21, 29 and 32", "21, 29 and 44"],
+  )
   tab.click("Rub out 44")
   expect_fresh_crossroads(tab)
   tab.click("Pencil")
@@ -111,12 +124,20 @@ test "beside a wrong sketch, the crosses go by the player's number" {
 
   // The 77 and the 101 would really fit two of these gaps, and the 128 is still in the hand.
   place_each(tab, [(128, "the net, 21 and 29"), (53, "the net, 21 and 32")])
-  dots = ["net/29/32", "net/21/53", "net/32/53"].list()
-  crosses = ["21/29/32", "21/32/53"].list()
-  expect_marks(tab, dots, crosses + ["net/21/128", "net/29/128", "21/29/128"])
+  dots = ["the net, 29 and 32", "the net, 21 and 53", "the net, 32 and 53"].list()
+  crosses = ["21, 29 and 32", "21, 32 and 53"].list()
+  expect_marks(
+    tab,
+    dots,
+    crosses + ["the net, 21 and 128", "the net, 29 and 128", "21, 29 and 128"],
+  )
   tab.press_in(slot(44), "enter")
   tab.press_in(sketch_between("the net, 21 and 29"), "enter")
-  expect_marks(tab, dots + ["net/21/44", "net/29/44"], crosses + ["21/29/44"])
+  expect_marks(
+    tab,
+    dots + ["the net, 21 and 44", "the net, 29 and 44"],
+    crosses + ["21, 29 and 44"],
+  )
 }
 
 test "a cross follows the sum that's shown, even when wrong sketches take that below zero" {
@@ -124,8 +145,14 @@ test "a cross follows the sum that's shown, even when wrong sketches take that b
   place_each(tab, [(128, "the net, 21 and 29"), (44, "the net, 21 and 128")])
   expect_marks(
     tab,
-    ["net/21/32", "net/29/32", "net/21/44"],
-    ["21/29/32", "net/29/128", "21/29/128", "net/44/128", "21/44/128"],
+    ["the net, 21 and 32", "the net, 29 and 32", "the net, 21 and 44"],
+    [
+      "21, 29 and 32",
+      "the net, 29 and 128",
+      "21, 29 and 128",
+      "the net, 44 and 128",
+      "21, 44 and 128",
+    ],
   )
   tab.focus(gap_between("the net, 21 and 44"))
   expect working(tab) == "2 × (−12 + 21 + 44) − 128 = 106 − 128 = ?"
@@ -139,7 +166,11 @@ test "a real fit puts right the crosses that a wrong sketch made" {
   tab.press("p")
   expect_fresh_crossroads(tab)
   place_between(tab, 44, "the net, 21 and 29")
-  expect_marks(tab, ["net/21/32", "net/29/32", "net/21/44", "net/29/44"], ["21/29/32", "21/29/44"])
+  expect_marks(
+    tab,
+    ["the net, 21 and 32", "the net, 29 and 32", "the net, 21 and 44", "the net, 29 and 44"],
+    ["21, 29 and 32", "21, 29 and 44"],
+  )
 }
 
 test "a gap that holds a sketch is only crossed out with the pencil off" {
@@ -147,7 +178,11 @@ test "a gap that holds a sketch is only crossed out with the pencil off" {
 
   place_between(tab, 44, "21, 29 and 32")
   expect tab.name_of(sketch_between("21, 29 and 32")).ends_with(" from the top")
-  expect_marks(tab, ["net/21/29", "net/21/32", "net/29/32"], ["21/29/44", "21/32/44", "29/32/44"])
+  expect_marks(
+    tab,
+    ["the net, 21 and 29", "the net, 21 and 32", "the net, 29 and 32"],
+    ["21, 29 and 44", "21, 32 and 44", "29, 32 and 44"],
+  )
   tab.press("p")
   expect_fresh_crossroads(tab)
 }
@@ -162,12 +197,7 @@ test "late in High Noon on a phone, every dot is easy to see, and every cross is
   set_time_limit(120s)
   tab = open_muted(:high_noon)
   tab.resize(360, 640)
-  var game = Level.high_noon.game(0)
-  for gap in game.solution.filled[..16].list() {
-    try_in(tab, gap.number(), game.net.rim, gap)
-    _ = game.drop(gap.number(), gap)
-  }
-
+  game = play_moves(tab, :high_noon, 16)
   dots = tab.bounding_boxes(css(".gap:not(.crossed)"))
   expect dots.size == 7 and dots.all(dot => dot.width >= 6.0)
 

@@ -1,7 +1,7 @@
 import test_tabs { BrowserTab, css, open_tab }
 import ./helpers {
-  choose_level, is_pencil_on, open_muted, open_pencil, place_between, placed, play_solution,
-  sketched, text_of,
+  choose_level, gap_between, is_pencil_on, open_muted, open_pencil, place_between, placed,
+  play_solution, sketched, text_of,
 }
 
 with test_tabs
@@ -28,7 +28,7 @@ test "a worse flight doesn't replace a better one" {
   play_solution(tab, :first_light)
   tab.click("Play again")
   tab.click("Hint")
-  tab.press_in(css("[aria-label^='Gap between 2, 2 and 3']"), "enter")
+  tab.press_in(gap_between("2, 2 and 3"), "enter")
   play_solution(tab, :first_light)
   expect text_of(tab, "#stars .earned") == "Every balloon placed"
   tab.click("Your sky")

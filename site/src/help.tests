@@ -1,5 +1,5 @@
 import test_tabs { BrowserTab, css, open_tab }
-import ./helpers { place_between, placed, play_solution, slot, text_of, try_in }
+import ./helpers { gap_button, place_between, placed, play_moves, play_solution, slot, text_of }
 import ./levels { Level }
 
 with test_tabs
@@ -31,8 +31,7 @@ test "no shortcut pulls a flying net back down" {
 
 test "holding Space on the last gap doesn't skip the flight" {
   tab = open_tab("/")
-  solution = Level.first_light.game(0).solution
-  for gap in solution.filled[..4] { try_in(tab, gap.number(), solution.rim, gap) }
+  play_moves(tab, :first_light, 4)
   tab.press_in(slot(6), "enter")
   hold(tab, "space")
   expect text_of(tab, ".tray h2") == "Up it goes!"
@@ -48,20 +47,21 @@ fn hold(tab: BrowserTab, keys: Str) {
 
 test "a key that's held does just what one press does" {
   set_time_limit(120s)
-  (selector, keys) = each(
-    (".gap[aria-label^='Gap between 2, 2 and 3, 0°']", "space"),
-    (".gap[aria-label^='Gap between 2, 2 and 3, 0°']", "enter"),
-    ("#hand button:enabled", "space"),
-    (".controls button:first-child", "enter"),
-    (".controls button:first-child", "ctrl+z"),
-    (".controls button:first-child", "h"),
+  net = Level.first_light.net()
+  middle_gap = gap_button(net.rim, net.first_gaps[3])
+  (target, keys) = each(
+    (middle_gap, "space"),
+    (middle_gap, "enter"),
+    (css("#hand button:enabled"), "space"),
+    (css(".controls button:first-child"), "enter"),
+    (css(".controls button:first-child"), "ctrl+z"),
+    (css(".controls button:first-child"), "h"),
   )
   screens = ["pressed", "held"].map(browser => {
     tab = open_tab("/", browser: browser)
-    solution = Level.first_light.game(0).solution
-    for gap in solution.filled[..3] { try_in(tab, gap.number(), solution.rim, gap) }
+    play_moves(tab, :first_light, 3)
     tab.click(slot(6))
-    tab.focus(css(selector))
+    tab.focus(target)
     if browser == "held" { hold(tab, keys) } else { tab.press(keys) }
     tab.screen()
   })

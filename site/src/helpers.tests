@@ -1,6 +1,7 @@
 // Steps and questions that the page tests share.
 import test_tabs { BrowserTab, css, open_blank_tab, wait }
 import ./circle { Circle }
+import ./game { Game }
 import ./gap { Gap }
 import ./layout { disc_of }
 import ./levels { Level }
@@ -113,7 +114,7 @@ pub fn fill_first_net(tab: BrowserTab) {
   for point in [upper_left, upper_right, lower_left, lower_right] { place(tab, 6, point) }
 }
 
-// Uses the keyboard, which needs no layout. `sides` is as in "the net, 21 and 29".
+// Uses the keyboard, which needs no layout.
 pub fn place_between(tab: BrowserTab, number: Int, sides: Str) {
   tab.press_in(slot(number), "enter")
   tab.press_in(gap_between(sides), "enter")
@@ -124,7 +125,17 @@ pub fn place_each(tab: BrowserTab, moves: [(Int, Str)]) {
   for (number, sides) in moves { place_between(tab, number, sides) }
 }
 
-pub fn gap_between(sides: Str) -> Text { css("[aria-label^='Gap between {sides},']") }
+// A test names a gap by its sides, as in "the net, 21 and 29". `more` is added to its selector.
+pub fn gap_between(sides: Str, more: Str = "") -> Text {
+  css(".gap[aria-label^='Gap between {sides},']{more}")
+}
+
+// This is for a test that has a Gap, and it tells apart two that have the same sides.
+pub fn gap_button(rim: Circle, gap: Gap) -> Text {
+  css("[aria-label^='Gap {whereabouts(rim, gap)}']")
+}
+
+pub fn placed_balloon(number: Int) -> Text { css("#net [aria-label^='Balloon {number} between']") }
 
 pub fn sketch_between(sides: Str) -> Text {
   css("[aria-label^='Sketch '][aria-label*=' between {sides},']")
@@ -134,26 +145,41 @@ pub fn sketched(tab: BrowserTab) -> Text { tab.texts(css("#net .sketch text")).j
 
 pub fn is_pencil_on(tab: BrowserTab) -> Bool { tab.attribute("Pencil", "aria-pressed") == "true" }
 
-pub fn center_of(level: Level, gap: Gap) -> (F64, F64) {
-  center = disc_of(level.net().rim, gap.balloon()).center
+pub fn center_of_balloon(level: Level, balloon: Circle) -> (F64, F64) {
+  center = disc_of(level.net().rim, balloon).center
   (center.x, center.y)
 }
 
-// The middle of the gap that this number fits, of the four that the level starts with.
-pub fn first_home_of(level: Level, number: Int) -> (F64, F64) {
-  gap = level.net().first_gaps.first_where(gap => gap.number() == number) else panic("no such gap")
-  center_of(level, gap)
+pub fn center_of(level: Level, gap: Gap) -> (F64, F64) { center_of_balloon(level, gap.balloon()) }
+
+// The center of the first gap that the number fits, of a level's four and those that they open.
+pub fn home_of(level: Level, number: Int) -> (F64, F64) {
+  first_gaps = level.net().first_gaps
+  gaps = first_gaps + first_gaps.flat_map(gap => gap.openings())
+  center_of(level, gaps.first_where(gap => gap.number() == number) else panic("no such gap"))
 }
 
 pub fn try_in(tab: BrowserTab, number: Int, rim: Circle, gap: Gap) {
   tab.press_in(slot(number), "enter")
-  tab.press_in(css("[aria-label^='Gap {whereabouts(rim, gap)}']"), "enter")
+  tab.press_in(gap_button(rim, gap), "enter")
 }
 
-pub fn play_solution(tab: BrowserTab, level: Level) {
-  solution = level.game(0).solution
-  for gap in solution.filled { try_in(tab, gap.number(), solution.rim, gap) }
+// Puts the number that fits into each gap, as a sketch if the pencil is on.
+pub fn fill_each(tab: BrowserTab, rim: Circle, gaps: [Gap]) {
+  for gap in gaps { try_in(tab, gap.number(), rim, gap) }
 }
+
+// Makes the first moves of the solution to a level's first hand. Returns the game that they leave.
+pub fn play_moves(tab: BrowserTab, level: Level, count: Int) -> ignorable Game {
+  var game = level.game(0)
+  moves = game.solution.filled[..count].list()
+  fill_each(tab, game.net.rim, moves)
+  for gap in moves { _ = game.drop(gap.number(), gap) }
+
+  game
+}
+
+pub fn play_solution(tab: BrowserTab, level: Level) { play_moves(tab, level, level.size) }
 
 pub fn placed(tab: BrowserTab) -> Text { tab.texts(css("#net .placed text")).join(" ") }
 

@@ -1,7 +1,7 @@
 import test_tabs { BrowserTab, css, open_blank_tab, open_tab, wait }
 import ./helpers {
-  choose_level, open_muted, open_phone, place_between, placed, play_solution, short_phone, slot,
-  text_of,
+  choose_level, gap_between, open_muted, open_phone, place_between, placed, play_solution,
+  short_phone, slot, text_of,
 }
 
 test "a reload keeps the net, the hand and any star that was lost" with test_tabs {
@@ -93,7 +93,7 @@ test "an unreadable logbook is announced until a game is saved, and is kept asid
   tab.click("Turn sound off")
   wait(1h)
   expect tab.is_visible(notice)
-  tab.press_in(css("[aria-label^='Gap between the net, 2 and 2,']"), "enter")
+  tab.press_in(gap_between("the net, 2 and 2"), "enter")
   expect not tab.is_visible(notice) and tab.stored(:local, "logbook.unread") == "oops"
   tab.reload()
   expect placed(tab) == "2 2 3 3" and not tab.is_visible(notice)

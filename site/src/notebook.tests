@@ -1,7 +1,7 @@
 import test_tabs { css, open_tab }
 import ./helpers {
-  center_of, click_at, fill_first_net, hover_at, middle, open_muted, open_pencil, place_between,
-  sketch_between, text_of, usual_note,
+  center_of, click_at, fill_first_net, gap_between, hover_at, middle, open_muted, open_pencil,
+  place_between, sketch_between, text_of, usual_note,
 }
 import ./levels { Level }
 
@@ -32,14 +32,14 @@ test "an open gap's sum is shown without its answer" {
   tab = open_tab("/")
   fill_first_net(tab)
   tab.click("Next net")
-  tab.focus(css("[aria-label^='Gap between 3, 6 and 7']"))
+  tab.focus(gap_between("3, 6 and 7"))
   expect text_of(tab, ".working p") == "2 × (3 + 6 + 7) − −2 | = 32 + 2 = ?"
   expect tab.count(css(".ring")) == 4
 }
 
 test "the sums are right in a late net, where the numbers are large" {
   tab = open_muted(:cirrus)
-  tab.focus(css("[aria-label^='Gap between the net, 47 and 62']"))
+  tab.focus(gap_between("the net, 47 and 62"))
   expect text_of(tab, ".working p") == "2 × (−21 + 47 + 62) − 38 | = 176 − 38 = ?"
   place_between(tab, 315, "38, 47 and 62")
   expect text_of(tab, ".working p") == "2 × (38 + 47 + 62) − −21 | = 294 + 21 = 315"

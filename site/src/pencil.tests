@@ -1,8 +1,8 @@
 import test_tabs { BrowserTab, css, open_tab }
 import ./helpers {
-  center_of, choose_level, click_at, gap_between, is_pencil_on, open_muted, open_pencil, place,
-  place_between, place_each, placed, play_solution, sketch_between, sketched, slot, text_of, try_in,
-  usual_note, working,
+  center_of, choose_level, click_at, fill_each, gap_between, is_pencil_on, open_muted, open_pencil,
+  place, place_between, place_each, placed, placed_balloon, play_solution, sketch_between, sketched,
+  slot, text_of, usual_note, working,
 }
 import ./levels { Level }
 
@@ -131,7 +131,7 @@ test "Rub out goes back through the sketches by their turns, and never takes a b
   tab.press_in(sketch_between("the net, 21 and 29"), "enter")
   tab.click("Rub out 77")
   expect text_of(tab, "#news") == "The 77 is rubbed out." and sketched(tab) == "44"
-  tab.press_in(css("#net [aria-label^='Balloon 53 between']"), "enter")
+  tab.press_in(placed_balloon(53), "enter")
   for _ in 0..2 { tab.press("ctrl+z") }
   expect sketched(tab) == "" and placed(tab) == "21 29 32 53" and tab.is_disabled("Rub out")
   tab.reload()
@@ -197,10 +197,7 @@ test "Inflate stops at the first misfit, which costs its star" {
   expect placed(tab) == "21 29 32 44" and sketched(tab) == "92 77"
   expect text_of(tab, "#remaining") == "5 to place"
   solution = Level.crossroads.game(0).solution
-  for gap in solution.filled.filter(gap => gap.number() != 44) {
-    try_in(tab, gap.number(), solution.rim, gap)
-  }
-
+  fill_each(tab, solution.rim, solution.filled.filter(gap => gap.number() != 44))
   expect text_of(tab, "#stars .earned") == "Every balloon placed | No hints or take-backs"
 }
 

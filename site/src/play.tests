@@ -1,7 +1,8 @@
 import test_tabs { BrowserTab, css }
 import ./game { Game }
 import ./helpers {
-  choose_level, open_muted, place_between, placed, play_solution, slot, text_of, try_in,
+  choose_level, fill_each, open_muted, place_between, placed, play_moves, play_solution, slot,
+  text_of,
 }
 import ./words { whereabouts }
 
@@ -34,13 +35,8 @@ test "every net is shown as it stands after drops, take-backs and a reload" {
   set_time_limit(120s)
   level = Level.all[each(0..Level.all.size)]
   tab = open_muted(level)
-  var expected = level.game(0)
-  moves = expected.solution.filled[..level.size - 1].list()
-  for gap in moves {
-    try_in(tab, gap.number(), expected.net.rim, gap)
-    _ = expected.drop(gap.number(), gap)
-  }
-
+  var expected = play_moves(tab, level, level.size - 1)
+  moves = copy expected.net.filled
   expect_shown(tab, expected)
   for gap in reverse moves[moves.size / 2..] {
     tab.click("Take back {gap.number()}")
@@ -77,7 +73,7 @@ test "a second hand is the one that comes back, on starting over or opening the 
   tab.click("Start over")
   tab.click("Empty the net")
   expect_shown(tab, second)
-  for gap in second.solution.filled { try_in(tab, gap.number(), second.net.rim, gap) }
+  fill_each(tab, second.net.rim, second.solution.filled)
   expect tab.is_visible("Up it goes!")
   choose_level(tab, :dewfall)
   expect_shown(tab, second)

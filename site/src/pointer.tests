@@ -1,11 +1,10 @@
 import test_tabs { BoundingBox, BrowserTab, css, open_tab, wait }
 import ./helpers {
-  center_of, choose_level, double_click_at, drag_over, fill_first_net, first_home_of, gap_between,
-  grab, lower_half, lower_left, lower_right, middle, open_muted, open_page, open_pencil, open_phone,
-  place, placed, play_solution, sketched, slot, tall_phone, tap_at, text_of, upper_left,
-  upper_right, zoom_in,
+  center_of, choose_level, double_click_at, drag_over, fill_first_net, gap_between, grab, home_of,
+  lower_half, lower_left, lower_right, middle, open_muted, open_page, open_pencil, open_phone,
+  place, placed, placed_balloon, play_solution, sketched, slot, tall_phone, tap_at, text_of,
+  upper_left, upper_right, zoom_in,
 }
-import ./layout { disc_of }
 import ./levels { Level }
 
 with test_tabs
@@ -80,9 +79,7 @@ test "a finger can tap a balloon, and then a gap" {
 test "a balloon keeps its true size in a late net, while it's dragged and once it's rejected" {
   tab = open_tab("/")
   choose_level(tab, :cirrus)
-  net = Level.cirrus.net()
-  center = disc_of(net.rim, net.first_gaps[3].balloon()).center
-  drag_over(tab, 111, (center.x, center.y))
+  drag_over(tab, 111, center_of(:cirrus, Level.cirrus.net().first_gaps[3]))
   width = tab.bounding_box(css("#net .air")).width * 21.0 / 111.0
   expect tab.bounding_box(css("#carried")).width.is_near(width, 1.0)
   tab.pointer_up()
@@ -372,7 +369,7 @@ test "a screen reader's clicks, which no press comes before, drop and choose bal
     expect text_of(tab, "#news") == "{number} fits exactly, and opens three new gaps."
   }
 
-  tab.fire_event(css("#net [aria-label^='Balloon 44 between']"), "click")
+  tab.fire_event(placed_balloon(44), "click")
   expect tab.is_visible("Take back 44")
   tab.fire_event(gap_between("21, 29 and 32"), "click")
   expect tab.is_visible("Take back 53")
@@ -382,7 +379,7 @@ test "a screen reader's clicks, which no press comes before, drop and choose bal
 test "a drag that the browser cancels drops nothing, and costs no star" {
   set_time_limit(120s)
   tab = open_phone(:crossroads, tall_phone)
-  drag_over(tab, 53, first_home_of(:crossroads, 44), is_finger: true)
+  drag_over(tab, 53, home_of(:crossroads, 44), is_finger: true)
   traces = css("#carried, #hand [aria-pressed=true], .lit, .misfit")
   expect tab.count(traces) == 3
   tab.cancel_touch()

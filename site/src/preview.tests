@@ -1,18 +1,11 @@
 // When the held balloon is shown in a gap, at its true size.
 import test_tabs { BrowserTab, css, open_tab, wait }
 import ./helpers {
-  center_of, click_at, drag_over, gap_between, open_muted, open_phone, play_solution, slot,
+  click_at, drag_over, gap_between, home_of, open_muted, open_phone, play_solution, slot,
   tall_phone, tap_at, text_of,
 }
-import ./levels { Level }
 
 with test_tabs
-
-// These are in a fresh Crossroads.
-fn middle_of(number: Int) -> (F64, F64) {
-  gaps = Level.crossroads.net().first_gaps
-  center_of(:crossroads, gaps.first_where(gap => gap.number() == number) else panic("no such gap"))
-}
 
 fn tab_to_53(tab: BrowserTab) {
   tab.focus("View of the net")
@@ -22,8 +15,8 @@ fn tab_to_53(tab: BrowserTab) {
 
 test "after a tap on a dot, a dragged balloon shows only above the finger" {
   tab = open_phone(:crossroads, tall_phone)
-  tap_at(tab, middle_of(53))
-  drag_over(tab, 44, middle_of(44), is_finger: true)
+  tap_at(tab, home_of(:crossroads, 53))
+  drag_over(tab, 44, home_of(:crossroads, 44), is_finger: true)
   expect text_of(tab, "#carried text, #net .offered text") == "44"
   expect tab.count(css("#carried")) == 1 and tab.is_visible(gap_between("the net, 21 and 32"))
   tab.finger_up()
@@ -33,7 +26,7 @@ test "after a tap on a dot, a dragged balloon shows only above the finger" {
 test "after a click on a cross, a hinted balloon isn't shown in the net until Tab reaches a gap" {
   tab = open_muted(:crossroads)
   tab.resize(1366, 768)
-  click_at(tab, middle_of(176))
+  click_at(tab, home_of(:crossroads, 176))
   tab.hover(css("h1"))
   tab.press("h")
   expect tab.name_of(css(".hinted")).starts_with("Gap between the net, 21 and 29,")
@@ -54,7 +47,7 @@ fn hold_44(tab: BrowserTab, way: Holding) {
     :hinted => tab.press("h")
     :tapped => tab.tap(slot(44))
     :clicked => tab.click(slot(44))
-    :dragged_by_finger => drag_over(tab, 44, middle_of(44), is_finger: true)
+    :dragged_by_finger => drag_over(tab, 44, home_of(:crossroads, 44), is_finger: true)
     :dragged_by_mouse => drag_over(tab, 44, (0.0, 0.0))
   }
 
@@ -71,8 +64,8 @@ test "a balloon is previewed just when the keyboard is at a gap, and nothing is 
     wait(1s)
     match reaching {
       :by_tab => tab_to_53(tab)
-      :by_tap => tap_at(tab, middle_of(53))
-      :by_click => click_at(tab, middle_of(53))
+      :by_tap => tap_at(tab, home_of(:crossroads, 53))
+      :by_click => click_at(tab, home_of(:crossroads, 53))
     }
 
     hold_44(tab, holding)
@@ -92,7 +85,7 @@ test "the preview comes back however a drag ends" {
   set_time_limit(120s)
   ending = Ending.all[each(0..Ending.all.size)]
   tab = open_phone(:crossroads, tall_phone)
-  drag_over(tab, 44, middle_of(44), is_finger: true)
+  drag_over(tab, 44, home_of(:crossroads, 44), is_finger: true)
   match ending {
     :dropped | :canceled => {}
     :escaped => tab.press("escape")

@@ -1,10 +1,9 @@
 // A finger chooses what a mouse would, though a browser moves a tap onto any button that's near it.
 import random
 import test_tabs { BoundingBox, BrowserTab, css, wait }
-import ./game { Game }
 import ./helpers {
-  center_of, open_muted, open_phone, place_each, placed, short_phone, sketched, slot, tap_at,
-  text_of, try_in,
+  center_of, fill_each, home_of, open_muted, open_phone, place_each, placed, play_moves,
+  short_phone, sketched, slot, tap_at, text_of,
 }
 import ./layout { outline_of }
 import ./levels { Level }
@@ -12,14 +11,8 @@ import ./levels { Level }
 with test_tabs
 
 // On a short phone, the 113 is 17 pixels wide, and has dots all around it.
-fn place_three(tab: BrowserTab) {
+fn place_around_113(tab: BrowserTab) {
   place_each(tab, [(24, "the net, 12 and 17"), (113, "12, 17 and 24"), (33, "the net, 12 and 20")])
-}
-
-fn middle_of(number: Int) -> (F64, F64) {
-  first_gaps = Level.high_noon.net().first_gaps
-  gaps = first_gaps.list() + first_gaps[0].openings().list()
-  center_of(:high_noon, gaps.first_where(gap => gap.number() == number) else panic("no such gap"))
 }
 
 // The pause keeps the next tap from making this a double one.
@@ -31,22 +24,22 @@ fn tap_once(tab: BrowserTab, point: (F64, F64)) {
 test "a tap on a small balloon chooses it, and drops nothing in the gaps beside it" {
   set_time_limit(120s)
   tab = open_phone(:high_noon, short_phone)
-  place_three(tab)
+  place_around_113(tab)
   saved = tab.stored(:local, "logbook")
   tab.tap(slot(41))
-  tap_once(tab, middle_of(113))
+  tap_once(tab, home_of(:high_noon, 113))
   expect text_of(tab, "#news") == "Now choose a gap for the 41."
   expect tab.stored(:local, "logbook") == saved
 
   tab.tap(slot(48))
-  tap_once(tab, middle_of(48))
+  tap_once(tab, home_of(:high_noon, 48))
   expect text_of(tab, "#news") == "48 fits exactly, and opens three new gaps."
-  tap_once(tab, middle_of(113))
+  tap_once(tab, home_of(:high_noon, 113))
   expect tab.is_visible("Take back 113")
 
   tab.tap(slot(41))
-  tap_at(tab, middle_of(113))
-  tap_once(tab, middle_of(113))
+  tap_at(tab, home_of(:high_noon, 113))
+  tap_once(tab, home_of(:high_noon, 113))
   expect tab.count(css(".viewport.zoomed")) == 1
   expect text_of(tab, "#news") == "Now choose a gap for the 41."
   expect placed(tab) == "12 17 20 24 113 33 48"
@@ -56,24 +49,13 @@ test "a tap on a small sketch chooses it, or writes over it" {
   set_time_limit(120s)
   tab = open_phone(:high_noon, short_phone)
   tab.tap("Pencil")
-  place_three(tab)
-  tap_once(tab, middle_of(113))
+  place_around_113(tab)
+  tap_once(tab, home_of(:high_noon, 113))
   expect tab.is_visible("Rub out 113")
   tab.tap(slot(104))
-  tap_once(tab, middle_of(113))
+  tap_once(tab, home_of(:high_noon, 113))
   expect text_of(tab, "#news") == "104 is penciled in between 12, 17 and 24."
   expect sketched(tab) == "24 104 33"
-}
-
-// Makes the first moves of the net's solution.
-fn play_moves(tab: BrowserTab, level: Level, count: Int) -> Game {
-  var game = level.game(0)
-  for gap in game.solution.filled[..count].list() {
-    try_in(tab, gap.number(), game.net.rim, gap)
-    _ = game.drop(gap.number(), gap)
-  }
-
-  game
 }
 
 test "in a net that's nearly full, a tap on any balloon, dot or cross chooses just that one" {
@@ -105,7 +87,7 @@ fn open_crowded(browser: Str, has_pencil: Bool) -> BrowserTab {
   tab.set_frame_rate(4)
   solution = play_moves(tab, :high_noon, 10).solution
   tab.click("Pencil")
-  for gap in solution.filled[10..15] { try_in(tab, gap.number(), solution.rim, gap) }
+  fill_each(tab, solution.rim, solution.filled[10..15])
   if not has_pencil { tab.click("Pencil") }
   tab
 }
