@@ -4,6 +4,7 @@ import ./helpers {
   click_at, drag_over, gap_between, home_of, open_muted, open_phone, play_solution, slot,
   tall_phone, tap_at, text_of,
 }
+import ./levels { Level }
 
 with test_tabs
 
@@ -100,4 +101,29 @@ test "the preview comes back however a drag ends" {
   if ending == :canceled { tab.cancel_touch() } else { tab.finger_up() }
   tab.press_in(css("#hand button:last-child"), "enter")
   expect tab.is_visible(css(".offered"))
+}
+
+test "the keyboard holds a balloon up to the gap that it's at" {
+  tab = open_tab("/")
+  tab.press_in(slot(6), "enter")
+  expect tab.count(css("#net text", text: "6")) == 1
+  tab.press("escape")
+  expect tab.count(css("#net text", text: "6")) == 0
+}
+
+test "at every gap, the keyboard sees the held balloon at the size that a mouse does" {
+  (level, number) = each((Level.first_light, 6), (Level.cirrus, 111))
+  tab = open_muted(level)
+  tab.click(slot(number))
+  tab.hover(css("#net"))
+  width = tab.bounding_box(css("#carried")).width
+  tab.hover(slot(number))
+  tab.focus("View of the net")
+  for _ in 0..4 {
+    tab.press("tab")
+    expect text_of(tab, ".offered") == "{number}"
+    offered = tab.bounding_box(css(".offered .rubber"))
+    expect offered.width.is_near(width, 1.0)
+    expect offered.overlaps(tab.bounding_box(css(".gap:focus")))
+  }
 }

@@ -1,5 +1,7 @@
-import test_tabs { BoundingBox, css, wait }
-import ./helpers { grab, open_muted, text_of, zoom_in }
+import test_tabs { BoundingBox, BrowserTab, css, open_tab, wait }
+import ./helpers {
+  grab, lower_half, open_muted, place, place_between, placed, play_solution, slot, text_of, zoom_in,
+}
 
 with test_tabs
 
@@ -40,4 +42,71 @@ test "a dragged balloon lands just inside the rope, but not on it or behind a zo
     tab.pointer_up()
     expect text_of(tab, "#news").starts_with("3 fits") == lands
   }
+}
+
+fn is_in_frame(tab: BrowserTab, selector: Str) -> Bool {
+  (frame, box) = (tab.bounding_box("View of the net"), tab.bounding_box(css(selector)))
+  frame.x < box.x + box.width / 2.0 < frame.x + frame.width
+    and frame.y < box.y + box.height / 2.0 < frame.y + frame.height
+}
+
+test "a zoomed net shows the gap that the keyboard goes to" {
+  tab = open_tab("/")
+  zoom_in(tab, 2)
+  tab.press_in(slot(6), "enter")
+  wait(1s)
+  expect is_in_frame(tab, ".gap:focus")
+}
+
+test "a hint that's asked for again is brought back into view" {
+  tab = open_tab("/")
+  tab.click("Hint")
+  zoom_in(tab, 2)
+  tab.click("Hint")
+  wait(1s)
+  expect is_in_frame(tab, ".beacon")
+}
+
+test "however far the net is zoomed, every stop of Tab in it shows, and so does every hint" {
+  set_time_limit(120s)
+  (width, height, steps) = each((1280, 800, 1), (390, 800, 3))
+  tab = open_muted(:crossroads)
+  tab.resize(width, height)
+  place_between(tab, 77, "the net, 29 and 32")
+  zoom_in(tab, steps)
+  tab.focus("View of the net")
+  for _ in 0..tab.count(css("#net [tabindex]")) {
+    tab.press("tab")
+    wait(1s)
+    expect is_in_frame(tab, "#net :focus")
+  }
+
+  // The first two hints are to take the 77 back, and the others are to fill a gap.
+  for hints in 0..4 {
+    if hints == 2 { tab.click("Take back 77") }
+    tab.press("h")
+    wait(1s)
+    expect is_in_frame(tab, ".beacon")
+    zoom_in(tab, steps)
+  }
+}
+
+test "a zoomed net is shown whole when it flies, and so is the next one" {
+  tab = open_muted(:first_light)
+  zoom_in(tab, 1)
+  play_solution(tab, :first_light)
+  expect is_in_frame(tab, "#net .tag")
+  wait(8s)
+  tab.press_in("Zoom in", "enter")
+  expect not is_in_frame(tab, "#net .tag")
+  tab.click("Next net")
+  expect is_in_frame(tab, "#net .tag")
+}
+
+test "a click on a gap's dot doesn't pan a zoomed net" {
+  tab = open_tab("/")
+  zoom_in(tab, 1)
+  before = tab.bounding_box(css("#net .air"))
+  place(tab, 3, lower_half)
+  expect placed(tab) == "2 2 3 3" and tab.bounding_box(css("#net .air")) == before
 }
