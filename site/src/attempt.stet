@@ -106,8 +106,7 @@ pub fn Attempt.take_back(edit self, gap: Gap) {
   @has_had_help = true
 }
 
-// The first net is filled by eye, so it has no sums to plan with.
-pub fn Attempt.has_pencil(self) -> Bool { @level != :first_light and not @game.is_won() }
+pub fn Attempt.has_pencil(self) -> Bool { not @level.is_filled_by_eye() and not @game.is_won() }
 
 pub type Stroke = drawn | too_far_ahead
 

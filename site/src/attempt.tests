@@ -1,4 +1,4 @@
-import ./crosses { is_too_small }
+import ./crosses { calls_for_cross }
 
 // The model of a gap shares no code with Gap. It lists the balloons that it relies on, where
 // Game.take_back finds them by playing the moves again.
@@ -53,7 +53,7 @@ fn Model.sum_of(self, gap: ModelGap) -> Int {
   2 * (numbers[0] + numbers[1] + numbers[2]) - numbers[3]
 }
 
-fn Model.is_too_small(self, gap: ModelGap) -> Bool {
+fn Model.calls_for_cross(self, gap: ModelGap) -> Bool {
   is_first_light = @first_circles.map(circle => circle.0) == [-1, 2, 2, 3]
   not is_first_light and not @hand.is_empty() and @hand.all(number => number < @sum_of(gap))
 }
@@ -75,7 +75,7 @@ fn real_gap(gaps: [Gap], gap: ModelGap) -> Gap {
 
 fn drop_in_both(edit attempt: Attempt, edit model: Model, number: Int, gap: ModelGap) {
   real = real_gap(attempt.game.net.open_gaps(), gap)
-  was_crossed_out = is_too_small(attempt, real)
+  was_crossed_out = calls_for_cross(attempt, real)
   verdict = attempt.drop(number, real)
   fitting = gap.balloon().0
   if number == fitting {
@@ -141,8 +141,14 @@ fn expect_agreement(attempt: Attempt, model: Model) {
     == model.sketches.map(sketch => (sketch.gap.balloon(), sketch.number))
 
   gaps = net.open_gaps() + attempt.sketches.flat_map(sketch => sketch.gap.openings())
-  expect gaps.filter(gap => is_too_small(attempt, gap)).map(gap => gap.balloon().place()).sorted()
-    == model.pencil_gaps().filter(gap => model.is_too_small(gap)).map(gap => gap.balloon()).sorted()
+  expect gaps
+      .filter(gap => calls_for_cross(attempt, gap))
+      .map(gap => gap.balloon().place())
+      .sorted()
+    == model.pencil_gaps()
+      .filter(gap => model.calls_for_cross(gap))
+      .map(gap => gap.balloon())
+      .sorted()
 }
 
 test "an attempt agrees with a plain model" (seed: u16, turns: [(u8, Step); 30]) {

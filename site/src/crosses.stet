@@ -3,11 +3,11 @@ import ./attempt { Attempt }
 import ./gap { Gap }
 import ./net { is_open_after }
 import ./packing { real_gap_has_no_sketch_around }
-import ./sketch { Sketch, number_on }
+import ./sketch { Sketch, number_on, sum_for }
 
 // The sum is the one that the player sees. Beside a sketch, the true one would tell whether that
 // sketch is right.
-pub fn is_too_small(attempt: Attempt, gap: Gap) -> Bool {
+pub fn calls_for_cross(attempt: Attempt, gap: Gap) -> Bool {
   spec hand = attempt.game.hand
   spec has_crosses = attempt.level != :first_light and hand.size > 0
   claim result
@@ -26,13 +26,12 @@ pub fn is_too_small(attempt: Attempt, gap: Gap) -> Bool {
 
   proof real_gap_has_no_sketch_around(attempt.game.net, attempt.sketches, gap)
 
-  // The first net is filled by eye.
-  if attempt.level == :first_light { return false }
+  if attempt.level.is_filled_by_eye() { return false }
   highest = attempt.game.hand.max() else return false
-  sides = [gap.a, gap.b, gap.c].sum(side => number_on(attempt.sketches, side))
-  2 * sides - number_on(attempt.sketches, gap.far) > highest
+  sum_for(attempt.sketches, gap).total() > highest
 }
 
+// This says the sum over again, so that a slip in `sum_for` would break the claims.
 spec fn sum_shown(sketches: [Sketch], gap: Gap) -> Int {
   2 * (number_on(sketches, gap.a) + number_on(sketches, gap.b) + number_on(sketches, gap.c))
     - number_on(sketches, gap.far)

@@ -54,7 +54,7 @@ pub view Farewell() {
       </li>
     }
   </ul>
-  if play.attempt.level == :first_light {
+  if play.attempt.level.is_filled_by_eye() {
     <p>
       "Here's the secret. Add a gap's three sides, double that, and take away the other circle "
       "that they all touch. That number fits."
@@ -62,7 +62,7 @@ pub view Farewell() {
   }
   <div class="choices">
     <button on.click={play.deal_again()}>
-      if play.attempt.level == :first_light { "Play again" } else { "New hand" }
+      if play.attempt.level.has_one_hand() { "Play again" } else { "New hand" }
     </button>
     if play.attempt.level.next() is some(next) {
       <button class="primary" autofocus on.click={play.open(next)}>

@@ -30,4 +30,10 @@ pub fn Level.game(self, seed: Int) -> Game {
   Game(deal(@net(), Recipe { size: @size, highest: @highest, forks: @forks }, seed))
 }
 
+// The first net shows no sum until it flies. So it has no pencil to plan with, and no crosses.
+pub fn Level.is_filled_by_eye(self) -> Bool { self == :first_light }
+
+// Every seed deals the first net the same five balloons.
+pub fn Level.has_one_hand(self) -> Bool { self == :first_light }
+
 pub fn Level.next(self) -> Level? { Level.all.get(Int(self) + 1) }

@@ -3,7 +3,7 @@ import ./circle { Circle }
 import ./gap { Gap }
 import ./lace { tint_of }
 import ./play
-import ./sketch { number_on, penciled_on, sides_in_order }
+import ./sketch { number_on, penciled_on, sides_in_order, sum_for }
 import ./words { signed }
 
 pub view Notebook() {
@@ -33,8 +33,7 @@ pub view Notebook() {
 
 view Working(gap: Gap, is_filled: Bool) {
   terms = sides_in_order(play.sketches, gap)
-  sides = terms.sum(side => number_on(play.sketches, side))
-  far = number_on(play.sketches, gap.far)
+  sum = sum_for(play.sketches, gap)
 
   <div class="working">
     <p>
@@ -47,7 +46,7 @@ view Working(gap: Gap, is_filled: Bool) {
       ") − " <Term circle={gap.far} is_far={true}/>
     </p>
     <p>
-      "= {2 * sides} {if far < 0 { "+" } else { "−" }} {far.abs()} = "
+      "= {sum.doubled_sides} {if sum.far < 0 { "+" } else { "−" }} {sum.far.abs()} = "
       <strong>
         if is_filled { "{gap.number()}" } else { "?" }
       </strong>

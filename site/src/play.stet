@@ -1,7 +1,7 @@
 // The game that's on the screen, and everything that the player can do to it.
 import ./attempt { Attempt }
 import ./attention
-import ./crosses { is_too_small }
+import ./crosses { calls_for_cross }
 import ./gap { Gap, Verdict }
 import ./levels { Level }
 import ./saves
@@ -24,7 +24,7 @@ pub live playable_net = if @is_penciling { outlined(@game.net, @sketches) } else
 
 // Only an empty gap has a cross. With the pencil off, a sketch leaves its gap empty.
 pub fn is_crossed_out(gap: Gap) -> Bool {
-  @playable_net.is_open(gap) and is_too_small(@attempt, gap)
+  @playable_net.is_open(gap) and calls_for_cross(@attempt, gap)
 }
 
 // A gap that a sketch opened goes away with that sketch, or with the pencil.
@@ -34,8 +34,8 @@ pub live shown: Gap? = [attention.aimed, attention.selected]
 
 pub live hinted: Gap? = if @news is :hinted(advice) { advice.gap() } else { none }
 
-// The first net is filled by eye, and the pattern is the reward.
-pub live knows_pattern = @attempt.level != :first_light or @game.is_won()
+// The pattern is the reward for filling a net by eye.
+pub live knows_pattern = not @attempt.level.is_filled_by_eye() or @game.is_won()
 
 // Whatever happens next puts the balloon down, so a second click can't drop it twice.
 pub live held: Int? = match @news {

@@ -95,6 +95,16 @@ pub fn number_on(sketches: [Sketch], circle: Circle) -> Int {
   penciled_on(sketches, circle) else circle.number
 }
 
+// A gap's sum, by the numbers that the player sees. The notebook shows it, and crosses follow it.
+pub data Sum { doubled_sides: Int, far: Int }
+
+pub fn Sum.total(self) -> Int { @doubled_sides - @far }
+
+pub fn sum_for(sketches: [Sketch], gap: Gap) -> Sum {
+  sides = [gap.a, gap.b, gap.c].sum(side => number_on(sketches, side))
+  Sum { doubled_sides: 2 * sides, far: number_on(sketches, gap.far) }
+}
+
 // The gap's sides, by the numbers that the player sees on them, lowest first.
 pub fn sides_in_order(sketches: [Sketch], gap: Gap) -> List<Circle> {
   [gap.a, gap.b, gap.c].sorted_by(side => number_on(sketches, side))
