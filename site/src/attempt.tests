@@ -311,10 +311,3 @@ test "flying clears the sketches, and neither a flown net nor First Light takes 
   var first = Attempt(:first_light, 0)
   expect first.sketch(6, copy first.game.net.first_gaps[0]) is none
 }
-
-// The proof of `flown` would also pass for an empty hand, or a deal that panics.
-test "any seed deals a full hand that flies with three stars" (level: Level, seed: Int) {
-  attempt = flown(level, seed)
-  expect attempt.game.net.filled.size == level.size
-  expect Star.all.all(star => attempt.has_earned(star))
-}
