@@ -134,20 +134,3 @@ spec fn is_supported(net: Net, earlier: [Gap], gap: Gap) -> Bool {
   net.first_gaps.has(gap)
     or earlier.any(parent => net.filled.has(parent) and is_opening(parent, gap))
 }
-
-// Every hand can be placed completely. This shows it by playing one, with the player's own move.
-pub fn played_through(solution: Net) -> Game {
-  claim result.is_won()
-
-  var game = Game(solution)
-  for done, gap in solution.filled {
-    invariant game.solution == solution and game.net.filled == solution.filled[..done]
-
-    number = gap.number()
-    prove homes(solution.filled[..done], number) < homes(solution.filled, number)
-    prove game.hand.has(number)
-    _ = game.drop(number, gap)
-  }
-
-  game
-}

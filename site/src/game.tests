@@ -12,8 +12,15 @@ fn forked_net() -> Net {
   net
 }
 
+fn won_game() -> Game {
+  var game = Game(forked_net())
+  for gap in forked_net().filled { _ = game.drop(gap.number(), gap) }
+
+  game
+}
+
 expect Game(forked_net()).hand.sorted() == [44, 77, 128]
-expect played_through(forked_net()).is_won()
+expect won_game().is_won()
 
 test "a balloon that doesn't fit stays in the hand" {
   var game = Game(forked_net())
@@ -36,7 +43,7 @@ test "the wrong one of two fits leaves a smaller balloon without a home" {
 }
 
 test "taking a balloon back also returns those that rest on it" {
-  var game = played_through(forked_net())
+  var game = won_game()
   game.take_back(copy game.net.filled[1])
   expect game.hand.sorted() == [77, 128]
   expect game.net.filled.map(gap => gap.number()) == [44]
