@@ -17,14 +17,6 @@
 .spot-10 { left: 66%; top: 78%; width: 4vmin; }
 .spot-11 { left: 89%; top: 77%; width: 5vmin; }
 
-@media (max-width: 1180px), (max-height: 560px) {
-  #distant { inset: 0 23rem 0 0; }
-}
-
-@media (max-width: 1180px) and ((orientation: portrait) or (width < 35.5rem)) {
-  #distant { inset: 3.2rem 0 35%; }
-}
-
 @keyframes wander { to { translate: 10% -14%; } }
 
 .chooser { width: min(56rem, 100vw - 1.5rem); max-width: none; }

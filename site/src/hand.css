@@ -70,7 +70,3 @@ h2 { font-size: 1.35rem; }
 .tally :global(svg) { width: 0.6rem; height: 0.6rem; }
 
 @keyframes bob { from { translate: 0 2px; } to { translate: 0 -2px; } }
-
-@media (max-width: 600px), (max-height: 560px) {
-  header { display: none; }
-}

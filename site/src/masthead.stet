@@ -15,7 +15,7 @@ pub view Masthead() {
   live level = play.attempt.level
   live sound_label = if sound.is_on { "Turn sound off" } else { "Turn sound on" }
 
-  <header>
+  <header class="masthead">
     <hgroup>
       <h1>"A Sky Full of Balloons"</h1>
       <p id="level">"Net {Int(@level) + 1} of {Level.all.size} · {@level.title}"</p>

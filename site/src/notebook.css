@@ -20,16 +20,3 @@ h2 { font-size: 1.35rem; }
 .rim { background-color: var(--rope); }
 .penciled { background: none; color: var(--pencil); font-style: italic; }
 .far { border-style: dashed; }
-
-/* The height is fixed here, or the net above would jump as the words changed. */
-@media (max-width: 1180px), (max-height: 560px) {
-  #notebook { align-content: center; height: 3.2rem; padding: 0 0.5rem; font-size: 0.85rem; line-height: 1.2; text-align: center; }
-  h2, .detail { display: none; }
-  .working { display: flex; align-items: center; justify-content: center; gap: 0.3rem; font-size: min(0.85rem, 3.3vw); }
-  .term { min-width: 2.5em; font-size: 0.9em; line-height: calc(2.5em - 4px); }
-}
-
-/* There's only room for two lines here. */
-@media (max-width: 600px) and (max-height: 740px) and (orientation: portrait) {
-  #notebook { height: 2.5rem; font-size: min(0.85rem, 3.6vw); }
-}

@@ -54,10 +54,3 @@ text {
   text-rendering: geometricPrecision;
 }
 .faint text { stroke: var(--ink); }
-
-/* There's just room between the window's edge and the basket. */
-@media (max-width: 600px), (max-height: 560px) {
-  .foot { left: 0.5rem; bottom: 0.6rem; }
-  .foot::before { width: 7.5rem; }
-  button { min-height: 2.1rem; padding: 0 0.5rem; font-size: 0.8rem; }
-}

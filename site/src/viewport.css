@@ -5,12 +5,3 @@
    nothing that a drop could land in. */
 .zoomed :global(.zoomable-frame) { box-shadow: 0 0 0 var(--rope-width) var(--rope), 0 0 1rem var(--rope-width) rgb(20 10 50 / 0.6); }
 .zoomed :global(.zoomable-frame:not(:focus-visible)) { outline: var(--rope-width) dashed #d3a874; outline-offset: 0; }
-
-@media (max-width: 600px), (max-height: 560px) {
-  .viewport { inset: 0.4rem; --rope-width: 3px; }
-}
-
-/* An upright phone has no width to spare, and its own edges are the frame's sides. */
-@media (max-width: 600px) and (orientation: portrait) {
-  .viewport { inset: 4px 0; --rope-width: 2px; }
-}
