@@ -72,8 +72,8 @@ main {
   .tray header { display: none; }
 
   /* There's just room for the pencil between the window's edge and the basket. */
-  .stage .foot { left: 0.5rem; bottom: 0.6rem; }
-  .stage .foot::before { width: 7.5rem; }
+  .stage .beside-zoom-buttons { left: 0.5rem; bottom: 0.6rem; }
+  .stage .beside-zoom-buttons::before { width: 7.5rem; }
   #pencil-case button { min-height: 2.1rem; padding: 0 0.5rem; font-size: 0.8rem; }
 }
 

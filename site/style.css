@@ -14,6 +14,9 @@
   --rope: #f3d9ae;
   --pencil: #b9f5a8;
   --glass: rgb(24 18 58 / 0.78);
+  --button-border: 1px solid rgb(255 255 255 / 0.22);
+  --button-fill: #352c63;
+  --button-hover-fill: #483d80;
 }
 
 body { background: #1d1838; color: var(--cream); }
@@ -22,8 +25,8 @@ dialog { border-radius: 1.25rem; background: linear-gradient(#1d2052, #3b2c63); 
 dialog h2 { font-size: 1.6rem; outline: none; }
 
 /* Stet's own notices lie outside main. They're pale, and their buttons have dark words. */
-:where(main) button:not(.primary, .plain, .ghost) { border: 1px solid rgb(255 255 255 / 0.22); background: #352c63; }
-:where(main) button:not(.primary, .plain, .ghost):enabled:hover { background: #483d80; }
+:where(main) button:not(.primary, .plain, .ghost) { border: var(--button-border); background: var(--button-fill); }
+:where(main) button:not(.primary, .plain, .ghost):enabled:hover { background: var(--button-hover-fill); }
 
 /* A balloon's color is its number's remainder by 12. Any one net has only four remainders:
    0 1 4 9, or 0 5 8 9, or 2 3 6 11, or 3 6 7 10. Each of those sets has to look good together. */

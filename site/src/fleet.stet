@@ -34,7 +34,7 @@ pub view NetChooser(on.close) {
     <header>
       <hgroup>
         <h2>"Your sky"</h2>
-        <p id="tally">"{saves.logbook.flown().size} of {Level.all.size} nets aloft"</p>
+        <p id="nets-aloft">"{saves.logbook.flown().size} of {Level.all.size} nets aloft"</p>
       </hgroup>
       <button class="ghost icon" aria-label="Close" on.click={on.close()}>
         <Icon name={icons.x}/>

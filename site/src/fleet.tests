@@ -18,7 +18,7 @@ test "every net can be flown, and joins the sky" {
     tab.click(if level == :high_noon { "See your sky" } else { "Next net" })
   }
 
-  expect text_of(tab, "#tally") == "12 of 12 nets aloft"
+  expect text_of(tab, "#nets-aloft") == "12 of 12 nets aloft"
   expect tab.count(css("dialog .earned")) == 36
 }
 
@@ -33,7 +33,8 @@ test "a worse flight doesn't replace a better one" {
   expect text_of(tab, "#stars .earned") == "Every balloon placed"
   tab.click("Your sky")
   expect tab.is_visible("First Light, 2 stars") and tab.is_visible("Dewfall, 0 stars")
-  expect text_of(tab, "#tally") == "1 of 12 nets aloft" and tab.count(css("dialog .earned")) == 2
+  expect text_of(tab, "#nets-aloft") == "1 of 12 nets aloft"
+    and tab.count(css("dialog .earned")) == 2
 }
 
 test "a half-filled net waits while another is played, and a held balloon stays behind" {

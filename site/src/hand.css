@@ -53,7 +53,7 @@ h2 { font-size: 1.35rem; }
 }
 
 /* How often the balloon is sketched, which still matters once it has been placed. */
-.tally {
+.times-sketched {
   position: absolute;
   top: -0.15rem;
   left: 0;
@@ -67,6 +67,6 @@ h2 { font-size: 1.35rem; }
   font-weight: 700;
   line-height: 1.05;
 }
-.tally :global(svg) { width: 0.6rem; height: 0.6rem; }
+.times-sketched :global(svg) { width: 0.6rem; height: 0.6rem; }
 
 @keyframes bob { from { translate: 0 2px; } to { translate: 0 -2px; } }

@@ -47,7 +47,7 @@ view Slot(number: Int) {
     </span>
     if @count > 1 { <span class="count">"×{@count}"</span> }
     if @penciled > 0 {
-      <span class="tally"><Icon name={icons.pencil}/>{@penciled}</span>
+      <span class="times-sketched"><Icon name={icons.pencil}/>{@penciled}</span>
     }
   </drag.Handle>
 }

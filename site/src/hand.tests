@@ -26,21 +26,21 @@ test "no count covers any number in the hand, at any size of slot" {
 
 test "the hand shows how often each balloon is sketched, clear of every number and count" {
   tab = open_pencil(:high_noon)
-  expect tab.count(css("#hand .tally")) == 0
+  expect tab.count(css("#hand .times-sketched")) == 0
   place_each(tab, [
     (105, "12, 17 and 20"), (24, "the net, 12 and 20"), (105, "the net, 17 and 20"),
     (164, "12, 17 and 105"),
   ])
   tab.press("p")
   place_each(tab, [(24, "the net, 12 and 17")])
-  expect text_of(tab, "#hand .tally") == "1 | 2 | 1"
+  expect text_of(tab, "#hand .times-sketched") == "1 | 2 | 1"
   expect tab.is_visible("Balloon 105, 2 left, penciled into 2 gaps")
   expect tab.is_disabled("Balloon 24, penciled into 1 gap")
   for (width, height) in [(360, 640), (820, 1180), (1280, 800)] {
     tab.resize(width, height)
     others = tab.bounding_boxes(css("#hand text, #hand .count"))
-    for tally in tab.bounding_boxes(css("#hand .tally")) {
-      expect not others.any(other => other.overlaps(tally))
+    for badge in tab.bounding_boxes(css("#hand .times-sketched")) {
+      expect not others.any(other => other.overlaps(badge))
     }
   }
 }

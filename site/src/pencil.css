@@ -1,6 +1,7 @@
-/* The row's first item holds the zoom buttons' corner. Where there's no room beside that, Inflate
-   goes above Pencil, and if there's still none, both go above the corner. */
-.foot {
+/* This row along the stage's foot keeps the pencil case off the zoom buttons, whose corner is held
+   by its first item. Where there's no room beside that, Inflate goes above Pencil, and if there's
+   still none, both go above the corner. */
+.beside-zoom-buttons {
   position: absolute;
   z-index: 1;
   inset: auto 0 1.4rem 1.5rem;
@@ -9,7 +10,7 @@
   align-items: flex-start;
   pointer-events: none;
 }
-.foot::before { content: ""; width: 8.25rem; height: 2.55rem; }
+.beside-zoom-buttons::before { content: ""; width: 8.25rem; height: 2.55rem; }
 #pencil-case {
   flex: 1 1 min-content;
   display: flex;
@@ -25,13 +26,13 @@ button {
   gap: 0.25rem;
   min-height: 2.4rem;
   padding: 0 0.7rem;
-  border: 1px solid rgb(255 255 255 / 0.22);
+  border: var(--button-border);
   border-radius: var(--radius);
-  background: #352c63;
+  background: var(--button-fill);
   font-size: 0.875rem;
 }
 button:disabled { color: #8f86b5; opacity: 1; }
-button:enabled:hover { background: #483d80; }
+button:enabled:hover { background: var(--button-hover-fill); }
 button[aria-pressed="true"], button[aria-pressed="true"]:enabled:hover { background: var(--pencil); color: var(--ink); }
 
 .square { fill: #12393b; stroke: #2a5c58; stroke-width: 2; }

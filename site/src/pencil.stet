@@ -8,7 +8,7 @@ const drawn_radius = 50.0
 
 // These lie on the stage, where a short phone shows them without a scroll.
 pub view PencilCase() {
-  <div class="foot">
+  <div class="beside-zoom-buttons">
     <div id="pencil-case">
       <button class="small plain" aria-pressed={play.is_penciling} on.click={play.toggle_pencil()}>
         <Icon name={icons.pencil}/>"Pencil"

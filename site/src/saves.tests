@@ -13,7 +13,7 @@ test "two tabs play their own games, and both flights are kept" {
   expect placed(second) == "3 6 7"
   play_solution(second, :dewfall)
   first.click("Your sky")
-  expect text_of(first, "#tally") == "2 of 12 nets aloft"
+  expect text_of(first, "#nets-aloft") == "2 of 12 nets aloft"
 }
 
 test "a tab that was left open doesn't erase what another has placed in its net" {
