@@ -1,7 +1,7 @@
 import test_tabs { css, open_tab, wait }
 import ./helpers {
-  click_at, fill_first_net, lower_half, middle, open_pencil, place, place_between, placed, slot,
-  text_of, upper_left,
+  click_at, fill_first_net, hover_at, lower_half, lower_right, middle, open_pencil, place,
+  place_between, placed, slot, text_of, upper_left, working,
 }
 
 with test_tabs
@@ -72,6 +72,18 @@ test "a filled net rises with its lace, and leads to the next" {
   expect text_of(tab, "#level") == "Net 2 of 12 · Dewfall"
   expect placed(tab) == "3 6 7"
   expect tab.count(css("#lace, .flying")) == 0
+}
+
+test "the example in README.md runs as it's shown" {
+  tab = open_tab("/")
+  fill_first_net(tab)
+  expect tab.count(css("#stars .earned")) == 3
+  tab.click("Next net")
+  expect text_of(tab, "#net .tag") == "−2" and placed(tab) == "3 6 7"
+  hover_at(tab, lower_right)
+  expect working(tab) == "2 × (−2 + 3 + 6) − 7 = 14 − 7 = ?"
+  place(tab, 7, lower_right)
+  expect text_of(tab, "#news") == "7 fits exactly, and opens three new gaps."
 }
 
 test "a key that's held down doesn't drop the balloon that it picked" {
