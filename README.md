@@ -30,9 +30,9 @@ From then on, pointing at a gap shows the sum that gives its number. **Add the g
 double that, and take away the other circle that touches all three.** The net counts as a circle too.
 Its number hangs below it, and is negative, since it curves the other way.
 
-Press **Next net** to open Dewfall, where the net is −2 and holds a 3, a 6 and a 7. Point at the gap
-at the lower right, between the net, the 3 and the 6. The other circle that touches those three is
-the 7, so the page shows this:
+Press **Next net** to open Dewfall, where the net is −2 and holds a 3, a 6 and a 7. Point at the
+large gap on the right, between the net, the 3 and the 6. The other circle that touches those three
+is the 7, so the page shows this:
 
     2 × (−2 + 3 + 6) − 7 = 14 − 7 = ?
 
@@ -203,8 +203,8 @@ The code is in site/src, with each file's tests and styles beside it.
 | The mouse and fingers | pointer, click, drag |
 | Views | app, masthead, board, hand, controls, pencil, notebook, flight, fleet, help, balloon, rigging, scenery |
 
-To follow a press from start to end, read the top of click.stet or drag.stet. Every style that
-depends on the window's size is in site/layouts.css, which begins by naming the layouts.
+To follow a press from start to end, read the top of click.stet or drag.stet. Every media query
+about the window's size is in site/layouts.css, which begins by naming the layouts.
 
 The page tests share their steps through helpers.tests. Those in touch.tests, preview.tests and
 windows.tests cut across several files. A page test can't change the browser's font or read a color,

@@ -1,4 +1,4 @@
-/* Everything that depends on the window's size is here. A window gets the last of these three
+/* Every media query about the window's size is here. A window gets the last of these three
    layouts that it matches. The sizes in parentheses are with the usual font.
 
      Wide      Any window. The sum is left of the net, and the hand is right of it.
